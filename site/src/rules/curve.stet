@@ -1,0 +1,84 @@
+// One piece of the rim. It's a cubic Bézier curve, which SVG can draw exactly, so the salt bounces
+// off the very line that's on the screen.
+import ./vector { Vector }
+
+// Halving a piece this often places a point on it to about a billionth of a unit.
+const halvings = 40
+
+// A place on a curve is given by a number t, which is 0 at the start and 1 at the end.
+pub data Curve { start: Vector, start_control: Vector, end_control: Vector, end: Vector }
+
+pub fn Curve.point(self, t: F64) -> Vector {
+  Vector {
+    x: Cubic { a: @start.x, b: @start_control.x, c: @end_control.x, d: @end.x }.at(t),
+    y: Cubic { a: @start.y, b: @start_control.y, c: @end_control.y, d: @end.y }.at(t),
+  }
+}
+
+// The direction in which the curve runs. Its length means nothing.
+pub fn Curve.tangent(self, t: F64) -> Vector {
+  middle = @end_control - @start_control
+  (@start_control - @start).toward(middle, t).toward(middle.toward(@end - @end_control, t), t)
+}
+
+// The places where a straight line passes from the curve's right side to its left. On a rim that
+// runs clockwise, those are the ways out, and so never the place that the salt has just left.
+pub fn Curve.exits(self, origin: Vector, heading: Vector) -> List<F64> {
+  offset = Cubic {
+    a: heading.cross(@start - origin),
+    b: heading.cross(@start_control - origin),
+    c: heading.cross(@end_control - origin),
+    d: heading.cross(@end - origin),
+  }
+
+  offset.rising_roots()
+}
+
+// A cubic polynomial in Bézier form. It's exactly `a` at 0 and exactly `d` at 1, so two pieces
+// always agree on which side of a line their joint is, and no line can slip between them.
+data Cubic { a: F64, b: F64, c: F64, d: F64 }
+
+fn Cubic.at(self, t: F64) -> F64 {
+  u = 1.0 - t
+  u * u * (u * @a + 3.0 * t * @b) + t * t * (3.0 * u * @c + t * @d)
+}
+
+// Where it goes from negative to positive, between 0 and 1.
+fn Cubic.rising_roots(self) -> List<F64> {
+  var roots = List<F64>()
+  if min(min(@a, @b), min(@c, @d)) > 0.0 or max(max(@a, @b), max(@c, @d)) <= 0.0 { return roots }
+
+  // From one turning point to the next, there's at most one root.
+  var from = 0.0
+  for to in @turning_points() + [1.0] {
+    if @at(from) <= 0.0 and @at(to) > 0.0 { roots.push(@root_between(from, to)) }
+    from = to
+  }
+
+  roots
+}
+
+// Where its slope is zero, between 0 and 1 and in order. This form of the quadratic formula stays
+// accurate when the square's term is tiny, and its divisions by zero fall outside the range.
+fn Cubic.turning_points(self) -> List<F64> {
+  square = @d - 3.0 * @c + 3.0 * @b - @a
+  half_linear = @a - 2.0 * @b + @c
+  constant = @b - @a
+  discriminant = half_linear * half_linear - square * constant
+  if discriminant < 0.0 { return [] }
+
+  q = -(half_linear + discriminant.sqrt().copysign(half_linear))
+  var points = [q / square, constant / q].filter(t => 0.0 < t < 1.0)
+  if points.size == 2 and points[0] > points[1] { points.reverse() }
+  points
+}
+
+fn Cubic.root_between(self, from: F64, to: F64) -> F64 {
+  var below = from, above = to
+  for _ in 0..halvings {
+    middle = (below + above) / 2.0
+    if @at(middle) > 0.0 { above = middle } else { below = middle }
+  }
+
+  (below + above) / 2.0
+}
