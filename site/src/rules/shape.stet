@@ -1,0 +1,134 @@
+// The shapes that a table starts from, and how pulling its handles bends them.
+import json { Json }
+import math { tau }
+import ./curve { Curve }
+import ./vector { Vector }
+
+pub const handle_count = 8
+
+// Handles are numbered clockwise from the top. The even ones are large, and stretch the whole
+// table. The odd ones are small, and only bend the rim between their neighbors.
+pub type Handle = Int where 0 <= it < handle_count
+
+pub fn is_large(handle: Handle) -> Bool { handle % 2 == 0 }
+
+pub table Shape | label: Str {
+  round         | "Round"
+  ellipse       | "Ellipse"
+  egg           | "Egg"
+  stadium       | "Stadium"
+  cushion       | "Cushion"
+  peanut        | "Peanut"
+}
+
+pub Shape is Json
+
+// The rim passes through a knot in the direction of its arm, from both sides, so it has no corner.
+pub data Knot { at: Vector, arm: Vector }
+
+// Arms of this length make a cubic curve follow an eighth of a circle of radius 1, to within five
+// millionths. The second is the same for a quarter, which it follows to within 0.03%.
+const eighth_arm = 0.265216489839544
+const quarter_arm = 0.552284749830794
+
+// The knots of a shape whose handles have each been pulled by so much.
+pub fn knots(shape: Shape, pulls: [Vector]) -> List<Knot> {
+  require pulls.size == handle_count
+
+  var bent = shape.unbent()
+  for handle in 0..handle_count {
+    if is_large(handle) {
+      stretch(edit bent, handle, pulls[handle])
+    } else {
+      bulge(edit bent, handle, pulls[handle])
+    }
+  }
+
+  bent
+}
+
+pub fn curves_through(ring: [Knot]) -> List<Curve> {
+  List.filled_by(ring.size, i => {
+    (from, to) = (ring[i], ring[(i + 1) % ring.size])
+    Curve {
+      start: from.at,
+      start_control: from.at + from.arm,
+      end_control: to.at - to.arm,
+      end: to.at,
+    }
+  })
+}
+
+// Every knot follows the pull by cos(a) * (1 + cos(a)) / 2, where a is its angle from the handle.
+// That leaves the other large handles where they are, and makes an egg out of a circle. Equal and
+// opposite pulls add up to cos(a), which makes an ellipse.
+fn stretch(edit ring: List<Knot>, handle: Handle, pull: Vector) {
+  for i, edit knot in ring {
+    apart = F64(i - handle) * tau / F64(handle_count)
+    knot.at += pull * (apart.cos() * (1.0 + apart.cos()) / 2.0)
+    knot.arm += pull * (-apart.sin() * (0.5 + apart.cos()) * eighth_arm)
+  }
+}
+
+// The neighbors stay where they are, and lean toward the pull.
+fn bulge(edit ring: List<Knot>, handle: Handle, pull: Vector) {
+  lean = pull * (eighth_arm / 2.0.sqrt())
+  ring[handle].at += pull
+  ring[(handle + handle_count - 1) % handle_count].arm += lean
+  ring[(handle + 1) % handle_count].arm -= lean
+}
+
+fn Shape.unbent(self) -> List<Knot> {
+  match self {
+    :round => ellipse(290.0, 290.0)
+    :ellipse => ellipse(400.0, 260.0)
+    :egg => egg()
+    :stadium => stadium(straight: 170.0, radius: 230.0)
+    :cushion => mirrored(
+      top: knot(0.0, -270.0, 105.0, 0.0),
+      shoulder: knot(290.0, -235.0, 48.0, 42.0),
+      side: knot(330.0, 0.0, 0.0, 85.0),
+    )
+    :peanut => mirrored(
+      top: knot(0.0, -150.0, 85.0, 0.0),
+      shoulder: knot(215.0, -225.0, 108.0, 0.0),
+      side: knot(410.0, 0.0, 0.0, 124.0),
+    )
+  }
+}
+
+fn ellipse(half_width: F64, half_height: F64) -> List<Knot> {
+  List.filled_by(handle_count, i => {
+    around = F64(i) * tau / F64(handle_count)
+    Knot {
+      at: Vector { x: half_width * around.sin(), y: -half_height * around.cos() },
+      arm: Vector { x: half_width * around.cos(), y: half_height * around.sin() } * eighth_arm,
+    }
+  })
+}
+
+fn egg() -> List<Knot> {
+  var ring = ellipse(300.0, 265.0)
+  stretch(edit ring, 2, Vector { x: 130.0 })
+  for edit each in ring { each.at.x -= 65.0 }
+  ring
+}
+
+fn stadium(straight: F64, radius: F64) -> List<Knot> {
+  mirrored(
+    top: knot(0.0, -radius, straight / 4.0, 0.0),
+    shoulder: knot(straight, -radius, radius * quarter_arm, 0.0),
+    side: knot(straight + radius, 0.0, 0.0, radius * quarter_arm),
+  )
+}
+
+// A whole ring, from the three knots of its upper right quarter.
+fn mirrored(top: Knot, shoulder: Knot, side: Knot) -> List<Knot> {
+  lower_shoulder = knot(shoulder.at.x, -shoulder.at.y, -shoulder.arm.x, shoulder.arm.y)
+  var half: List<Knot> = [top, shoulder, side, lower_shoulder]
+  half + half.map(each => Knot { at: each.at * -1.0, arm: each.arm * -1.0 })
+}
+
+fn knot(x: F64, y: F64, arm_x: F64, arm_y: F64) -> Knot {
+  Knot { at: Vector { x, y }, arm: Vector { x: arm_x, y: arm_y } }
+}
