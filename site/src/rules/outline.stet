@@ -21,7 +21,7 @@ pub fn Point.near(place: Vector) -> Point {
   }
 }
 
-spec fn never_meets_itself(corners: [Point]) -> Bool {
+pub spec fn never_meets_itself(corners: [Point]) -> Bool {
   every later in 0..corners.size {
     every earlier in 0..later { keep_apart(corners, earlier, later) }
   }

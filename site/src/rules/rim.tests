@@ -1,0 +1,92 @@
+import math { tau }
+import ./angle { degree }
+import ./shape { Handle, Shape }
+
+fn bent(start: Shape, pulls: [(Handle, F64, F64)]) -> Rim {
+  var all = List.filled(shape.handle_count, Vector {})
+  for (handle, x, y) in pulls { all[handle] = Vector { x, y } }
+  Rim.along(shape.curves_through(shape.knots(start, all)))
+}
+
+test "every starting shape is accepted" { _ = bent(each(Shape.all), []) }
+
+test "a rim that's pulled through its far side is refused, and the crossing is pointed out" {
+  _ = bent(:stadium, [(0, 0.0, 520.0)]) catch refusal {
+    expect refusal.fault == :crosses_itself
+    expect refusal.at.y.is_near(200.0, 40.0) and refusal.at.x.abs() < 170.0
+    return
+  }
+
+  expect false
+}
+
+test "other shapes that couldn't be built are refused" {
+  expect bent(:peanut, [(0, 0.0, 280.0)]) fails Refusal { fault: :pinched, .. }
+  expect bent(:round, [(2, -270.0, 0.0), (6, 270.0, 0.0)]) fails Refusal { fault: :kinked, .. }
+  expect bent(:round, [(2, -580.0, 0.0), (6, 580.0, 0.0)]) fails Refusal { fault: :inside_out, .. }
+  expect bent(:round, [(2, 151.0, 0.0)]) fails Refusal { fault: :too_large, .. }
+  expect bent(:round, [(4, 0.0, 31.0)]) fails Refusal { fault: :too_large, .. }
+}
+
+test "a table that's squashed flat, or into a point, is refused" {
+  expect bent(:round, [(2, -290.0, 0.0), (6, 290.0, 0.0)]) fails Refusal { .. }
+  expect bent(:round, [
+    (0, 0.0, 290.0), (2, -290.0, 0.0), (4, 0.0, -290.0), (6, 290.0, 0.0),
+  ]) fails Refusal { .. }
+}
+
+test "places are measured along the rim" {
+  round = bent(:round, [])
+  expect round.length().is_near(290.0 * tau, 0.1)
+  place = round.place_at(round.length() / 12.0)
+  expect place.at.distance_to(Vector { x: 145.0, y: -251.147 }) < 0.01
+  expect place.inward().distance_to(Vector { x: -0.5, y: 0.866 }) < 0.001
+
+  // Between two marks a place is estimated, and this straight side's marks are unevenly spaced.
+  expect bent(:stadium, []).place_at(100.0).at.distance_to(Vector { x: 100.0, y: -230.0 }) < 0.2
+}
+
+test "a run stops at the nearest stretch of rim, and not at one beyond it" {
+  hit = bent(:peanut, []).first_hit(Vector { x: -215.0, y: -190.0 }, 90 * degree)
+    else panic("missed")
+  expect -150.0 < hit.at.x < -50.0 and hit.at.y.is_near(-190.0, 1e-6)
+}
+
+test "a run that's aimed exactly at a joint hits it" {
+  hit = bent(:round, []).first_hit(Vector {}, each(0..8) * 45 * degree) else panic("missed")
+  expect hit.at.length().is_near(290.0, 1e-6)
+}
+
+test "the salt stays where it's put, unless that's off the table or against the rim" {
+  round = bent(:round, [])
+  expect round.free_spot_near(Vector { x: 270.0 }) == Vector { x: 270.0 }
+  expect round.free_spot_near(Vector { x: each(285.0, 400.0) }).distance_to(Vector { x: 273.0 })
+    < 0.01
+}
+
+type Pull = Int where -400 <= it <= 400
+
+fn cross_properly(a: Vector, b: Vector, c: Vector, d: Vector) -> Bool {
+  (b - a).cross(c - a) * (b - a).cross(d - a) < 0.0
+    and (d - c).cross(a - c) * (d - c).cross(b - c) < 0.0
+}
+
+test "an accepted rim doesn't cross itself when it's looked at more closely, and has room for salt" (
+  start: Shape,
+  pulls: [(Handle, Pull, Pull); 2],
+) {
+  rim = bent(start, pulls.map(((handle, x, y)) => (handle, F64(x), F64(y)))) catch _ { return }
+  points = rim.curves.flat_map(curve => List.filled_by(53, i => curve.point(F64(i) / 53.0)))
+  for later in 0..points.size {
+    for earlier in 0..later - 1 {
+      expect not cross_properly(
+        points[earlier],
+        points[earlier + 1],
+        points[later],
+        after(points, later),
+      )
+    }
+  }
+
+  expect rim.surrounds(rim.free_spot_near(Vector { x: 440.0, y: 100.0 }), 15.0)
+}
