@@ -1,0 +1,59 @@
+// One long bank shot, from where the salt is set down to its last bounce.
+import ./angle { Angle }
+import ./rim { Hit, Rim }
+import ./vector { Vector }
+
+// A straight run, which ends where it hits the rim.
+pub data Leg { from: Vector, heading: Angle, hit: Hit }
+
+pub fn Leg.length(self) -> F64 { @from.distance_to(@hit.at) }
+
+pub type Shot { pub readonly start: Vector, pub readonly legs: List<Leg> }
+  claim every i in 1..@legs.size { follows(@legs[i - 1], @legs[i]) }
+
+// The salt leaves the rim from the point where it arrived, and at the angle at which it arrived.
+spec fn follows(before: Leg, after: Leg) -> Bool {
+  identical(after.from, before.hit.at)
+    and angle.turn(before.hit.rim, after.heading) == angle.turn(before.heading, before.hit.rim)
+}
+
+pub fn Shot.across(table_rim: Rim, start: Vector, aim: Angle, bounces: Size) -> Shot {
+  claim result.legs.size <= bounces
+  claim if result.legs.first() is some(first) {
+    identical(first.from, start) and first.heading == aim
+  }
+
+  claim every leg in result.legs {
+    identical(table_rim.first_hit(leg.from, leg.heading), some(leg.hit))
+  }
+
+  var legs = List<Leg>(), from = start, heading = aim
+  for _ in 0..bounces {
+    // A closed rim is always hit. If rounding ever hid it, stopping is better than leaving the
+    // table.
+    hit = table_rim.first_hit(from, heading) else break
+    legs.push(Leg { from, heading, hit })
+    from = hit.at
+    heading = angle.rebound(heading, hit.rim)
+  }
+
+  Shot { start, legs }
+}
+
+pub fn Shot.length(self) -> F64 { @legs.sum(leg => leg.length()) }
+
+// The start, each bounce that the salt has made after going this far, and then where it is.
+pub fn Shot.trail(self, distance: F64) -> List<Vector> {
+  var points: List<Vector> = [@start], passed = 0.0
+  for leg in @legs {
+    if distance < passed + leg.length() {
+      points.push(leg.from.toward(leg.hit.at, (distance - passed) / leg.length()))
+      break
+    }
+
+    points.push(leg.hit.at)
+    passed += leg.length()
+  }
+
+  points
+}
