@@ -9,6 +9,7 @@ pub data Leg { from: Vector, heading: Angle, hit: Hit }
 pub fn Leg.length(self) -> F64 { @from.distance_to(@hit.at) }
 
 pub type Shot { pub readonly start: Vector, pub readonly legs: List<Leg> }
+  claim if not @legs.is_empty() { identical(@legs[0].from, @start) }
   claim every i in 1..@legs.size { follows(@legs[i - 1], @legs[i]) }
 
 // The salt leaves the rim from the point where it arrived, and at the angle at which it arrived.
