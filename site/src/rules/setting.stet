@@ -1,0 +1,57 @@
+// A table that has been built and laid, and what comes of passing the salt across it.
+import ./angle
+import ./fairness { Verdict }
+import ./plan { Aim, Plan }
+import ./reach { Reach }
+import ./rim { Place, Rim }
+import ./shape { Knot }
+import ./shot { Shot }
+import ./vector { Vector }
+
+pub type Setting {
+  pub readonly plan: Plan,
+  pub readonly knots: List<Knot>,
+  pub readonly rim: Rim,
+  pub readonly seats: List<Place>,
+  pub readonly salt: Vector,
+}
+  claim @seats.size == @plan.guests
+
+// Fails with a `rim.Refusal` if the plan's table can't be built.
+pub fn Setting.of(plan: Plan) -> Setting {
+  claim if succeeds { result.plan == plan }
+
+  knots = shape.knots(plan.shape, plan.pulls.map(pull => pull.vector()))
+  table_rim = Rim.along(shape.curves_through(knots))
+
+  // Every guest gets the same length of rim, and sits in the middle of it.
+  share = table_rim.length() / F64(plan.guests)
+  seats = List.filled_by(plan.guests, seat => table_rim.place_at((F64(seat) + 0.5) * share))
+  Setting { plan, knots, rim: table_rim, seats, salt: table_rim.free_spot_near(plan.salt.vector()) }
+}
+
+pub fn Setting.reach_of(self, seat: Int) -> Reach {
+  Reach { center: @seats[seat].at, radius: F64(@plan.reach) }
+}
+
+// visits[seat] says how far the salt had gone at each of that guest's visits.
+pub type Outcome { pub readonly shot: Shot, visits: List<List<F64>>, pub readonly verdict: Verdict }
+  // Dinner is called fair just when the visits that were found make it so.
+  claim (@verdict is :fair) == every mine in @visits {
+    mine.size > 0 and every theirs in @visits { mine.size - theirs.size <= 1 }
+  }
+
+pub fn Setting.pass_salt(self, aim: Aim) -> Outcome {
+  claim result.counts().size == @plan.guests
+
+  shot = Shot.across(@rim, @salt, aim * angle.degree / 10, @plan.bounces)
+  visits = List.filled_by(@seats.size, seat => @reach_of(seat).visits(shot))
+  Outcome { shot, visits, verdict: fairness.judge(visits.map(each => each.size)) }
+}
+
+pub fn Outcome.counts(self) -> List<Size> { @visits.map(each => each.size) }
+
+// The counts as they stand when the salt has gone this far.
+pub fn Outcome.counts_after(self, distance: F64) -> List<Size> {
+  @visits.map(each => each.count(visit => visit <= distance))
+}

@@ -1,0 +1,33 @@
+import ./plan { Spot }
+
+const for_four = Plan { shape: :round, salt: Spot {}, aim: 0, guests: 4, reach: 50, bounces: 12 }
+
+test "guests sit evenly round the rim, clockwise from the top" {
+  seats = Setting.of(for_four).seats.map(seat => Spot.near(seat.at))
+  expect seats.map(at => (at.x, at.y)) == [(205, -205), (205, 205), (-205, 205), (-205, -205)]
+}
+
+test "a shot back and forth between two guests leaves out the others" {
+  outcome = Setting.of(for_four).pass_salt(450)
+  expect outcome.counts() == [6, 0, 6, 0]
+  expect outcome.verdict == :left_out([1, 3])
+}
+
+test "a square through all four places is fair, and its counts grow in turn" {
+  outcome = Setting.of(Plan { ..for_four, salt: Spot { y: -205 }, bounces: 13 }).pass_salt(900)
+  expect outcome.counts() == [4, 3, 3, 3] and outcome.verdict == :fair
+  expect outcome.counts_after(150.0) == [0, 0, 0, 0]
+  expect outcome.counts_after(160.0) == [1, 0, 0, 0]
+  expect outcome.counts_after(600.0) == [1, 1, 0, 0]
+}
+
+test "any plan is either refused or can be played to its end" (plan: Plan, bend: Bool) {
+  setting = Setting.of(if bend { plan } else { plan.reshaped(plan.shape) }) catch _ {
+    expect bend
+    return
+  }
+
+  outcome = setting.pass_salt(plan.aim)
+  expect outcome.shot.legs.size == plan.bounces
+  expect outcome.counts_after(outcome.shot.length()) == outcome.counts()
+}
