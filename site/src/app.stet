@@ -1,3 +1,5 @@
+import ./views/announcer { Announcer }
+import ./views/tally { Tally }
 import ./views/room { Room }
 
 view Page() {
@@ -8,6 +10,8 @@ view Page() {
     </header>
     <main>
       <div class="stage"><Room/></div>
+      <Announcer/>
     </main>
+    <aside><Tally/></aside>
   </div>
 }

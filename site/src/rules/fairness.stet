@@ -35,3 +35,16 @@ pub fn judge(counts: [Size]) -> Verdict {
   if not missed.is_empty() { return :left_out(missed) }
   if counts[favored] - counts[slighted] > 1 { :uneven(favored, slighted) } else { :fair }
 }
+
+// Whether this guest has cause to complain.
+pub fn is_slighted(counts: [Size], seat: Int) -> Bool {
+  require 0 <= seat < counts.size
+
+  counts[seat] == 0 or counts.any(count => count > counts[seat] + 1)
+}
+
+// What the guests' faces say always agrees with the verdict.
+pub proof fn fair_means_nobody_is_slighted(counts: [Size]) {
+  require not counts.is_empty()
+  claim (judge(counts) is :fair) == every seat in 0..counts.size { not is_slighted(counts, seat) }
+}

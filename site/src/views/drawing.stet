@@ -18,3 +18,6 @@ pub fn closed_path(curves: [Curve]) -> Text {
 
 // Adding zero turns a negative zero into a plain one.
 fn number(value: F64) -> Text { (value.round_to(1) + 0.0).to_fixed(1) }
+
+// The string runs from gold at its start to rose at its end.
+pub fn string_hue(leg: Int, legs: Int) -> Int { (50 - 75 * leg / legs).floor_mod(360) }

@@ -8,7 +8,11 @@
 .rim-shade { fill: none; stroke: #0004; stroke-width: 10; }
 
 .reach { fill: currentColor; fill-opacity: 0.1; stroke: currentColor; stroke-opacity: 0.55; stroke-width: 1.5; }
+.reach { transition: fill-opacity 500ms; }
+.lit .reach { fill-opacity: 0.45; transition: none; }
 
+.string line { stroke-width: 1.7; stroke-opacity: 0.9; stroke-linecap: round; }
+.string circle { fill: #fff3d6; }
 .chalk { fill: none; stroke: #dff3ec; stroke-opacity: 0.3; stroke-width: 1.2; stroke-linejoin: round; }
 
 .glass { fill: #fdfcf7; stroke: #0b2c30; stroke-width: 2; }

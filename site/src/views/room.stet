@@ -1,19 +1,36 @@
 // The dining room, seen from above.
+import ../rules/fairness
 import ../rules/guests { Guest }
 import ../rules/rim
 import ../state/host
+import ../state/playback
 import ./drawing
-import ./guest { Diner }
+import ./guest { Diner, Mood }
 
 pub view Room() {
   <svg class="room" viewBox={drawing.view_box} role="group" aria-label="The table">
     <Table/>
-    <polyline class="chalk" points={drawing.pairs(host.outcome.shot.trail(F64.infinity()))}/>
+    if playback.stage == :aiming {
+      <polyline class="chalk" points={drawing.pairs(host.outcome.shot.trail(F64.infinity()))}/>
+    } else {
+      <String/>
+    }
     for seat, place in host.laid.seats key seat {
-      <Diner seat={seat} place={place} watching={host.laid.salt} mood={:waiting} visits={0}/>
+      <Diner
+        seat={seat}
+        place={place}
+        watching={playback.salt}
+        mood={mood_of(seat)}
+        visits={playback.counts.get(seat) else 0}
+      />
     }
     <Saltcellar/>
   </svg>
+}
+
+fn mood_of(seat: Int) -> Mood {
+  if playback.stage != :finished { return :waiting }
+  if fairness.is_slighted(playback.counts, seat) { :put_out } else { :pleased }
 }
 
 // The cloth covers the inner half of each stroke, so the wood's inner edge is exactly the rim's
@@ -33,18 +50,34 @@ view Table() {
   <path class="wood" d={@edge} stroke-width={2.0 * rim.thickness - 7.0}/>
   <path class="wood shine" d={@edge} stroke-width="9"/>
   <path class="cloth" d={@edge} fill="url(#lamplight)"/>
-  <g clip-path="url(#tabletop)">
-    <path class="rim-shade" d={@edge}/>
+  <path class="rim-shade" d={@edge} clip-path="url(#tabletop)"/>
+  <g class="reaches" clip-path="url(#tabletop)">
     for seat, place in host.laid.seats key seat {
-      <g style.color={Guest.at(seat).color}>
+      <g style.color={Guest.at(seat).color} class.lit={is_holding_salt(seat)}>
         <circle class="reach" cx={place.at.x} cy={place.at.y} r={host.plan.reach}/>
       </g>
     }
   </g>
 }
 
+fn is_holding_salt(seat: Int) -> Bool {
+  playback.stage == :rolling and host.laid.reach_of(seat).holds(playback.salt)
+}
+
+// The string is wound round a pin at each bounce, and changes color along its length.
+view String() {
+  <g class="string">
+    for leg, to in playback.trail[min(1, playback.trail.size)..] key leg {
+      from = playback.trail[leg]
+      hue = drawing.string_hue(leg, host.plan.bounces)
+      <line x1={from.x} y1={from.y} x2={to.x} y2={to.y} stroke="hsl({hue} 95% 74%)"/>
+      <circle cx={from.x} cy={from.y} r="3"/>
+    }
+  </g>
+}
+
 view Saltcellar() {
-  <g class="salt" transform={drawing.move_to(host.laid.salt)}>
+  <g class="salt" transform={drawing.move_to(playback.salt)}>
     <circle class="glass" r="14"/>
     <circle class="cap" r="9"/>
     <path class="holes" d="M 0 0 h 0 M 4.5 0 h 0 M -4.5 0 h 0 M 0 4.5 h 0 M 0 -4.5 h 0"/>

@@ -1,0 +1,44 @@
+// Ways to read the page back, which the page tests share.
+import test_tabs { BrowserTab, css }
+import ./rules/vector { Vector }
+
+pub fn news(tab: BrowserTab) -> List<Text> { tab.texts(css(".news > *")) }
+
+// Each guest's count, which has to be the same in the list and beside the guest.
+pub fn counts(tab: BrowserTab) -> List<Int> {
+  listed = tab.texts(css(".tally .visits"))
+  expect tab.texts(css(".guest .count")) == listed
+  listed.map(text => text.to_int() else panic("a count isn't a number"))
+}
+
+pub fn pass_and_skip(tab: BrowserTab) {
+  tab.click("Pass the salt")
+  tab.click("Skip to the end")
+}
+
+pub fn number(tab: BrowserTab, selector: Str, attribute: Str) -> F64 {
+  tab.attribute(css(selector), attribute)?.to_float() else panic("{selector} has no {attribute}")
+}
+
+// The ends of the string's lines, in order.
+pub fn string(tab: BrowserTab) -> List<Vector> {
+  var points: List<Vector> = [line_end(tab, 1, 1)]
+  for line in 1..=tab.count(css(".string line")) {
+    expect line_end(tab, line, 1) == points[line - 1]
+    points.push(line_end(tab, line, 2))
+  }
+
+  points
+}
+
+fn line_end(tab: BrowserTab, line: Int, end: Int) -> Vector {
+  selector = ".string line:nth-of-type({line})"
+  Vector { x: number(tab, selector, "x{end}"), y: number(tab, selector, "y{end}") }
+}
+
+// Where something is that has the transform "translate(X,Y)".
+pub fn position(tab: BrowserTab, target: Str) -> Vector {
+  transform = tab.attribute(target, "transform") else ""
+  (x, y) = transform.replace("translate(", "").replace(")", "").cut(',')
+  Vector { x: x.to_float() else panic("no x"), y: y?.to_float() else panic("no y") }
+}

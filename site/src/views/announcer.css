@@ -1,0 +1,25 @@
+.announcer {
+  display: flex;
+  align-items: center;
+  justify-content: space-between;
+  gap: 0.5rem 1.5rem;
+  width: min(100%, 46rem);
+  margin: auto;
+  padding: 0.7rem 0.9rem 0.7rem 1.25rem;
+  border: 1px solid var(--line);
+  border-radius: 16px;
+  background: var(--panel);
+}
+
+h2 { font-size: 1.3rem; font-weight: 500; color: var(--cream); }
+h2[data-tone="good"] { color: var(--good); }
+h2[data-tone="bad"] { color: var(--bad); }
+p { color: var(--muted-foreground); }
+
+button { flex: none; min-width: 11rem; min-height: 2.9rem; font-size: 1rem; font-weight: 600; }
+
+/* The room for the words is fixed, so that the button doesn't move as they change. */
+@media (max-width: 36rem) {
+  .announcer { flex-direction: column-reverse; align-items: stretch; padding: 0.75rem; }
+  .news { min-height: 4.4rem; text-align: center; }
+}

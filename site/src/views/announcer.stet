@@ -1,0 +1,53 @@
+// The bar under the table, which says how things stand and has the main button.
+import icons { Icon }
+import ../state/host
+import ../state/playback
+import ./words
+
+pub view Announcer() {
+  <div class="announcer">
+    <div class="news" role="status">
+      match playback.stage {
+        :aiming => <Forecast/>
+        :rolling => <News
+          headline="There it goes…"
+          detail="Each time it enters a guest's circle is one visit."
+        />
+        :finished => <Result/>
+      }
+    </div>
+    // This is one button throughout, so that it keeps the focus as its job changes.
+    <button class="primary" on.click={playback.start_or_skip()}>
+      match playback.stage {
+        :aiming => { <Icon name={icons.play}/> "Pass the salt" }
+        :rolling => { <Icon name={icons.skip_forward}/> "Skip to the end" }
+        :finished => { <Icon name={icons.rotate_ccw}/> "Pass it again" }
+      }
+    </button>
+  </div>
+}
+
+view Forecast() {
+  if host.outcome.verdict is :left_out(seats) {
+    <News headline="Take aim" detail="This line won't reach {words.names(seats)}."/>
+  } else {
+    <News headline="Take aim" detail="This line reaches everyone. Will it favor anyone?"/>
+  }
+}
+
+view Result() {
+  live is_fair = host.outcome.verdict == :fair
+
+  <News
+    headline={if @is_fair { "Dinner is fair!" } else { "Dinner isn't fair" }}
+    detail={words.explain(host.outcome.verdict, playback.counts)}
+    tone={if @is_fair { :good } else { :bad }}
+  />
+}
+
+type Tone = plain | good | bad
+
+view News(headline: Str, detail: Str, tone: Tone = :plain) {
+  <h2 data-tone={tone.name}>{headline}</h2>
+  <p>{detail}</p>
+}

@@ -1,0 +1,28 @@
+// Each guest's visits, as a bar to compare with the others'.
+import ../rules/guests { Guest }
+import ../state/host
+import ../state/playback
+
+pub view Tally() {
+  // The scale has room for ten, so that the first few visits don't fill it.
+  live full_bar = max(playback.counts.max() else 0, 10)
+
+  <section class="tally" aria-label="Visits">
+    <header>
+      <h2>"Visits"</h2>
+      <p class="bounces">"{playback.bounces} of {host.plan.bounces} bounces"</p>
+    </header>
+    <ul>
+      for seat, count in playback.counts key seat {
+        <li style.color={Guest.at(seat).color}>
+          <span class="who">{Guest.at(seat).label}</span>
+          <span class="track">
+            <span class="bar" style.width="{100 * count / @full_bar}%"></span>
+          </span>
+          <span class="visits">"{count}"</span>
+        </li>
+      }
+    </ul>
+    <small>"It's fair when everyone has a visit, and nobody has two more than anyone else."</small>
+  </section>
+}

@@ -1,0 +1,30 @@
+// The sentences that the page makes up from what's happened.
+import ../rules/fairness { Verdict }
+import ../rules/guests { Guest }
+
+pub fn explain(verdict: Verdict, counts: [Size]) -> Text {
+  (fewest, most) = (counts.min() else 0, counts.max() else 0)
+  match verdict {
+    :fair if fewest == most => "Every guest had {visits(most)}."
+    :fair => "Every guest had {fewest} or {most} visits."
+    :left_out(seats) if seats.size == counts.size => "The salt never came within anyone's reach."
+    :left_out(seats) => "The salt never reached {names(seats)}."
+    :uneven(favored, slighted) =>
+      "{names([favored])} had {visits(most)}, and {names([slighted])} only {fewest}."
+  }
+}
+
+pub fn visits(count: Int) -> Text { count.with_noun("visit", "visits") }
+
+pub fn names(seats: [Int]) -> Text {
+  all = seats.map(seat => Guest.at(seat).label)
+  if all.size <= 1 { return all.join("") }
+  "{all[..all.size - 1].join(", ")} or {all[all.size - 1]}"
+}
+
+expect explain(:fair, [1, 1]) == "Every guest had 1 visit."
+expect explain(:fair, [5, 4, 5]) == "Every guest had 4 or 5 visits."
+expect explain(:left_out([1]), [2, 0]) == "The salt never reached Bo."
+expect explain(:left_out([0, 1, 3]), [0, 0, 7, 0]) == "The salt never reached Ada, Bo or Dev."
+expect explain(:left_out([0, 1]), [0, 0]) == "The salt never came within anyone's reach."
+expect explain(:uneven(2, 0), [1, 2, 6]) == "Cleo had 6 visits, and Ada only 1."
