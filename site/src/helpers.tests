@@ -42,3 +42,27 @@ pub fn position(tab: BrowserTab, target: Str) -> Vector {
   (x, y) = transform.replace("translate(", "").replace(")", "").cut(',')
   Vector { x: x.to_float() else panic("no x"), y: y?.to_float() else panic("no y") }
 }
+
+pub fn is_at(tab: BrowserTab, label: Str, x: F64, y: F64) -> Bool {
+  position(tab, css("[aria-label='{label}']")).distance_to(Vector { x, y }) < 1.5
+}
+
+pub fn rim_path(tab: BrowserTab) -> Text { tab.attribute(css(".cloth"), "d") else "" }
+
+pub fn aim(tab: BrowserTab) -> F64 {
+  transform = tab.attribute(css(".arrow"), "transform") else ""
+  transform.replace("rotate(", "").replace(")", "").to_float() else panic("no arrow is drawn")
+}
+
+pub fn point(tab: BrowserTab, x: F64, y: F64) { tab.point_at(css(".room"), x, y) }
+
+pub fn hold(tab: BrowserTab, x: F64, y: F64) {
+  point(tab, x, y)
+  tab.pointer_down()
+}
+
+pub fn drag(tab: BrowserTab, from: (F64, F64), to: (F64, F64)) {
+  hold(tab, from.0, from.1)
+  point(tab, to.0, to.1)
+  tab.pointer_up()
+}

@@ -1,7 +1,7 @@
 // Everything that the host chooses. A plan is plain whole numbers, so it can be saved and shared.
 // It may describe a table that can't be built, which `Setting.of` decides.
 import json { Json }
-import ./shape { Handle, Shape, handle_count }
+import ./shape { Handle, Knot, Shape, handle_count }
 import ./vector { Vector }
 
 const farthest = 2000
@@ -37,6 +37,8 @@ pub fn Spot.near(point: Vector) -> Spot {
 }
 
 pub fn Spot.vector(self) -> Vector { Vector { x: F64(@x), y: F64(@y) } }
+
+pub fn Plan.knots(self) -> List<Knot> { shape.knots(@shape, @pulls.map(pull => pull.vector())) }
 
 pub fn Plan.is_bent(self) -> Bool { @pulls.any(pull => pull != Spot {}) }
 

@@ -21,7 +21,7 @@ pub type Setting {
 pub fn Setting.of(plan: Plan) -> Setting {
   claim if succeeds { result.plan == plan }
 
-  knots = shape.knots(plan.shape, plan.pulls.map(pull => pull.vector()))
+  knots = plan.knots()
   table_rim = Rim.along(shape.curves_through(knots))
 
   // Every guest gets the same length of rim, and sits in the middle of it.

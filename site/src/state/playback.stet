@@ -33,6 +33,7 @@ pub fn start_or_skip() {
 }
 
 fn start() {
+  host.forget_refusal()
   @distance = 0.0
   @stage = :rolling
   if Window.matches_media("(prefers-reduced-motion: reduce)") { finish() }

@@ -8,6 +8,11 @@ pub view Announcer() {
   <div class="announcer">
     <div class="news" role="status">
       match playback.stage {
+        _ if host.refused is some(refused) => <News
+          headline="The carpenter refuses"
+          detail={words.reason(refused.why.fault)}
+          tone={:bad}
+        />
         :aiming => <Forecast/>
         :rolling => <News
           headline="There it goes…"

@@ -21,3 +21,5 @@ fn number(value: F64) -> Text { (value.round_to(1) + 0.0).to_fixed(1) }
 
 // The string runs from gold at its start to rose at its end.
 pub fn string_hue(leg: Int, legs: Int) -> Int { (50 - 75 * leg / legs).floor_mod(360) }
+
+pub fn degrees(aim: Int) -> Text { "{aim / 10}.{aim % 10}" }

@@ -1,10 +1,11 @@
 /* Only the width is set, so that the drawing fills the element and pointer positions scale exactly. */
-.room { display: block; width: 100%; overflow: visible; user-select: none; }
+.room { display: block; width: 100%; overflow: visible; user-select: none; touch-action: none; }
 
 .shadow { fill: #0006; stroke: #0006; transform: translateY(9px); }
 .wood { fill: none; stroke: #96592f; }
 .wood.dark-edge { stroke: #5d331b; }
 .wood.shine { stroke: #c98a4f; }
+.cloth, .rim-shade, .reach, .chalk, .string { cursor: crosshair; }
 .rim-shade { fill: none; stroke: #0004; stroke-width: 10; }
 
 .reach { fill: currentColor; fill-opacity: 0.1; stroke: currentColor; stroke-opacity: 0.55; stroke-width: 1.5; }
@@ -15,6 +16,7 @@
 .string circle { fill: #fff3d6; }
 .chalk { fill: none; stroke: #dff3ec; stroke-opacity: 0.3; stroke-width: 1.2; stroke-linejoin: round; }
 
-.glass { fill: #fdfcf7; stroke: #0b2c30; stroke-width: 2; }
-.cap { fill: #b9c3cc; }
-.holes { stroke: #39434d; stroke-width: 2.4; stroke-linecap: round; }
+.refused { pointer-events: none; }
+.outline { fill: none; stroke: var(--bad); stroke-width: 4; stroke-dasharray: 10 8; }
+.fault circle { fill: #d23c2a; stroke: #fff; stroke-width: 2; }
+.fault path { stroke: #fff; stroke-width: 4; stroke-linecap: round; }

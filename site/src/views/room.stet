@@ -2,13 +2,25 @@
 import ../rules/fairness
 import ../rules/guests { Guest }
 import ../rules/rim
+import ../rules/vector { Vector }
+import ../state/hand
 import ../state/host
 import ../state/playback
 import ./drawing
 import ./guest { Diner, Mood }
+import ./pieces { Handles, Saltcellar }
 
 pub view Room() {
-  <svg class="room" viewBox={drawing.view_box} role="group" aria-label="The table">
+  <svg
+    class="room"
+    viewBox={drawing.view_box}
+    role="group"
+    aria-label="The table"
+    on.pointerdown={press(event)}
+    on.pointermove={hand.move(event.id, point_of(event))}
+    on.pointerup={hand.release(event.id)}
+    on.pointercancel={hand.interrupt(event.id)}
+  >
     <Table/>
     if playback.stage == :aiming {
       <polyline class="chalk" points={drawing.pairs(host.outcome.shot.trail(F64.infinity()))}/>
@@ -24,8 +36,23 @@ pub view Room() {
         visits={playback.counts.get(seat) else 0}
       />
     }
+    <Handles/>
     <Saltcellar/>
+    if host.refused is some(refused) { <RefusedRim refused={refused}/> }
   </svg>
+}
+
+fn press(event: PointerEvent) {
+  if event.button != 0 { return }
+
+  // A fingertip is the same size on the glass however small the picture is.
+  slack = if event.touch { max(26.0, 22.0 * drawing.width / event.width) } else { 26.0 }
+  hand.press(event.id, point_of(event), slack)
+}
+
+fn point_of(event: PointerEvent) -> Vector {
+  from_corner = Vector { x: event.x, y: event.y } * (drawing.width / event.width)
+  from_corner - Vector { x: drawing.width, y: drawing.height } / 2.0
 }
 
 fn mood_of(seat: Int) -> Mood {
@@ -76,10 +103,13 @@ view String() {
   </g>
 }
 
-view Saltcellar() {
-  <g class="salt" transform={drawing.move_to(playback.salt)}>
-    <circle class="glass" r="14"/>
-    <circle class="cap" r="9"/>
-    <path class="holes" d="M 0 0 h 0 M 4.5 0 h 0 M -4.5 0 h 0 M 0 4.5 h 0 M 0 -4.5 h 0"/>
+// The rim that was asked for, with a mark on what's wrong with it.
+view RefusedRim(refused: host.Refused) {
+  <g class="refused">
+    <path class="outline" d={drawing.closed_path(refused.curves)}/>
+    <g class="fault" transform={drawing.move_to(refused.why.at)}>
+      <circle r="19"/>
+      <path d="M -7 -7 L 7 7 M 7 -7 L -7 7"/>
+    </g>
   </g>
 }

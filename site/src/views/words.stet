@@ -1,6 +1,7 @@
 // The sentences that the page makes up from what's happened.
 import ../rules/fairness { Verdict }
 import ../rules/guests { Guest }
+import ../rules/rim { Fault }
 
 pub fn explain(verdict: Verdict, counts: [Size]) -> Text {
   (fewest, most) = (counts.min() else 0, counts.max() else 0)
@@ -12,6 +13,14 @@ pub fn explain(verdict: Verdict, counts: [Size]) -> Text {
     :uneven(favored, slighted) =>
       "{names([favored])} had {visits(most)}, and {names([slighted])} only {fewest}."
   }
+}
+
+pub table reason(fault: Fault) -> Str {
+  :crosses_itself => "The rim would cross itself."
+  :kinked         => "The rim can't bend that sharply."
+  :pinched        => "The rim would run into itself."
+  :inside_out     => "That would turn the table inside out."
+  :too_large      => "That would leave no room for the chairs."
 }
 
 pub fn visits(count: Int) -> Text { count.with_noun("visit", "visits") }
