@@ -31,6 +31,8 @@ body { min-height: 100dvh; background: radial-gradient(ellipse at 38% 45%, #3a25
 .page > header p { color: var(--muted-foreground); }
 h1 { font-size: 1.9rem; font-style: italic; font-weight: 500; color: var(--cream); }
 
+.toolbar { display: flex; align-self: center; margin-inline-start: auto; }
+
 main { grid-area: main; align-self: center; }
 
 /* The picture is as large as it can be while the button below it stays on the screen. */
@@ -47,7 +49,8 @@ aside section {
   background: var(--panel);
 }
 
-aside h2 { font-size: 1.15rem; font-weight: 500; color: var(--cream); }
+h2 { font-family: var(--font-heading); }
+aside h2 { font-size: 1.2rem; font-weight: 500; color: var(--cream); }
 
 @media (max-width: 60rem) {
   .page {

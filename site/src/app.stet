@@ -1,18 +1,35 @@
-import ./state/hand
+import widgets/tooltips
+import ./state/commands
 import ./views/announcer { Announcer }
-import ./views/tally { Tally }
+import ./views/controls { AimButtons, MirrorSwitch, PartySliders, ShapePicker }
+import ./views/help { Help }
 import ./views/room { Room }
+import ./views/tally { Tally }
+import ./views/toolbar { Toolbar }
 
 view Page() {
-  <div class="page dark" on.keydown.escape={hand.cancel()}>
+  <div class="page dark" on.keydown={commands.hear(event)}>
     <header>
       <h1>"Pass the Salt"</h1>
-      <p>"Bend the table, take aim, and visit every guest alike."</p>
+      <p>"Pull the brass handles. Press the cloth to aim. Favor nobody."</p>
+      <Toolbar/>
     </header>
     <main>
       <div class="stage"><Room/></div>
       <Announcer/>
     </main>
-    <aside><Tally/></aside>
+    <aside>
+      <section aria-label="The party">
+        <ShapePicker/>
+        <PartySliders/>
+      </section>
+      <section aria-label="Your shot">
+        <AimButtons/>
+        <MirrorSwitch/>
+      </section>
+      <Tally/>
+    </aside>
+    if commands.is_help_open { <Help/> }
+    <tooltips.Tooltips/>
   </div>
 }

@@ -54,6 +54,8 @@ pub fn change(wanted: Plan) {
   keep()
 }
 
+pub fn turn(tenths: Int) { change(@plan.turned(tenths)) }
+
 pub fn undo_change() {
   if @history.undo(edit @kept) { try_out(@kept) }
 }

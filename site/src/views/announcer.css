@@ -14,7 +14,7 @@
 h2 { font-size: 1.3rem; font-weight: 500; color: var(--cream); }
 h2[data-tone="good"] { color: var(--good); }
 h2[data-tone="bad"] { color: var(--bad); }
-p { color: var(--muted-foreground); }
+p { margin: 0; color: var(--muted-foreground); }
 
 button { flex: none; min-width: 11rem; min-height: 2.9rem; font-size: 1rem; font-weight: 600; }
 

@@ -34,7 +34,10 @@ pub view Announcer() {
 
 view Forecast() {
   if host.outcome.verdict is :left_out(seats) {
-    <News headline="Take aim" detail="This line won't reach {words.names(seats)}."/>
+    <News
+      headline="Take aim"
+      detail="This line won't reach {if seats.size == host.plan.guests { "anyone" } else { words.names(seats) }}."
+    />
   } else {
     <News headline="Take aim" detail="This line reaches everyone. Will it favor anyone?"/>
   }

@@ -25,7 +25,7 @@ pub view Diner(seat: Int, place: Place, watching: Vector, mood: Mood, visits: In
   live facing = F64(angle.of(place.inward())) / F64(angle.degree)
 
   // The name goes behind the guest, and needs more room at the table's ends, where it's side on.
-  live name_at = place.inward() * -(41.0 + 20.0 * place.along.y.abs())
+  live name_at = place.inward() * -(47.0 + 14.0 * place.along.y.abs())
 
   <g class="guest {mood.name}" transform={drawing.move_to(@head)} style.color={@guest.color}>
     <g transform="rotate({@facing.to_fixed(1)})">

@@ -1,0 +1,100 @@
+import test_tabs { css, open_tab, role }
+import ./helpers { aim, counts, drag, hold, is_at, news, pass_and_skip, point, rim_path, string }
+
+with test_tabs
+
+test "a shape's button is lit until its rim is bent, and pressing it again unbends it" {
+  tab = open_tab("/")
+  tab.click("Round")
+  expect is_at(tab, "Right handle", 290.0, 0.0)
+  expect tab.texts(css(".shapes [aria-pressed=true]")) == ["Round"]
+  tab.press_in(css("[aria-label='Right handle']"), "right")
+  expect tab.count(css(".shapes [aria-pressed=true]")) == 0
+  tab.click("Round")
+  expect is_at(tab, "Right handle", 290.0, 0.0)
+}
+
+test "the sliders set the guests, their reach and the bounces" {
+  tab = open_tab("/")
+  pass_and_skip(tab)
+  tab.type("Guests", "12")
+  expect counts(tab) == List.filled(12, 0)
+  tab.type("Guests", "2")
+  tab.type("Reach", "55")
+  tab.type("Bounces", "20")
+  expect tab.texts(css(".amount")) == ["2", "55", "20"]
+  expect tab.texts(css(".who")) == ["Ada", "Bo"] and tab.count(css(".reach[r='55']")) == 2
+  pass_and_skip(tab)
+  expect string(tab).size == 21 and tab.is_visible("20 of 20 bounces")
+}
+
+test "the buttons and the keys turn the aim" {
+  tab = open_tab("/")
+  tab.click("Turn right 1°")
+  tab.click("Turn left 0.1°")
+  expect aim(tab) == 82.9 and tab.is_visible("82.9°")
+  tab.press("left")
+  tab.press("left")
+  tab.press("shift+right")
+  expect aim(tab) == 81.0
+}
+
+test "the arrow keys on a slider move the slider, and not the aim" {
+  tab = open_tab("/")
+  tab.press_in("Guests", "right")
+  expect counts(tab).size == 7 and aim(tab) == 82.0
+}
+
+test "mirrored pulls stretch the round table into an ellipse" {
+  tab = open_tab("/")
+  tab.click("Round")
+  tab.click("Mirror my pulls")
+  drag(tab, (290.0, 0.0), (400.0, 0.0))
+  expect is_at(tab, "Left handle", -400.0, 0.0) and is_at(tab, "Upper left handle", -282.8, -205.1)
+}
+
+test "a whole drag is one step to undo and redo" {
+  tab = open_tab("/")
+  before = rim_path(tab)
+  expect tab.is_disabled("Undo") and tab.is_disabled("Redo")
+  hold(tab, 400.0, 0.0)
+  point(tab, 350.0, 0.0)
+  point(tab, 300.0, 0.0)
+  tab.pointer_up()
+  tab.click("Undo")
+  expect rim_path(tab) == before and tab.is_disabled("Undo")
+  tab.press("ctrl+shift+z")
+  expect is_at(tab, "Right handle", 300.0, 0.0)
+}
+
+test "undoing in the middle of a drag ends the drag" {
+  tab = open_tab("/")
+  tab.click("Round")
+  hold(tab, 290.0, 0.0)
+  point(tab, 350.0, 0.0)
+  tab.press("ctrl+z")
+  point(tab, 250.0, 0.0)
+  tab.pointer_up()
+  expect is_at(tab, "Right handle", 400.0, 0.0) and not tab.is_disabled("Redo")
+}
+
+test "the forecast names the guests whom a shot will miss, and they're put out when it does" {
+  tab = open_tab("/")
+  drag(tab, (-40.0, 150.0), (0.0, 0.0))
+  drag(tab, (0.0, -150.0), (0.0, -150.0))
+  expect news(tab) == ["Take aim", "This line won't reach anyone."]
+  drag(tab, (150.0, 0.0), (150.0, 0.0))
+  expect news(tab) == ["Take aim", "This line won't reach Ada, Cleo, Dev or Finn."]
+  pass_and_skip(tab)
+  expect counts(tab) == [0, 24, 0, 0, 24, 0]
+  expect news(tab) == ["Dinner isn't fair", "The salt never reached Ada, Cleo, Dev or Finn."]
+  expect tab.texts(css(".guest.pleased .name")) == ["Bo", "Edie"]
+}
+
+test "the help opens and closes" {
+  tab = open_tab("/")
+  tab.press("?")
+  expect tab.is_visible(role(:dialog, "How to play"))
+  tab.click("Back to the table")
+  expect tab.count(css("dialog")) == 0
+}

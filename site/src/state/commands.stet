@@ -1,0 +1,52 @@
+// What the toolbar and the keyboard can do.
+import widgets/shortcuts
+import ./hand
+import ./host
+import ./playback
+
+pub table Command | label: Str               | keys: Str {
+  pass            | "Pass the salt, or skip" | "p"
+  left            | "Turn left 1°"           | "left"
+  right           | "Turn right 1°"          | "right"
+  small_left      | "Turn left 0.1°"         | "shift+left"
+  small_right     | "Turn right 0.1°"        | "shift+right"
+  cancel          | "Put a drag back"        | "escape"
+  undo            | "Undo"                   | "mod+z"
+  redo            | "Redo"                   | "mod+shift+z"
+  help            | "How to play"            | "?"
+}
+
+pub var is_help_open = false
+var listener = shortcuts.Listener()
+
+pub live all = Command.all.map(id => shortcuts.Command { id, label: id.label, keys: id.keys })
+
+pub fn is_available(command: Command) -> Bool {
+  match command {
+    :undo => host.history.can_undo()
+    :redo => host.history.can_redo()
+    else => true
+  }
+}
+
+pub fn hear(event: KeyEvent) {
+  if @listener.press(event, @all.filter(each => is_available(each.id))) is some(command) {
+    run(command)
+  }
+}
+
+pub fn run(command: Command) {
+  match command {
+    :pass => playback.start_or_skip()
+    :left => host.turn(-10)
+    :right => host.turn(10)
+    :small_left => host.turn(-1)
+    :small_right => host.turn(1)
+    :cancel => hand.cancel()
+    :undo => host.undo_change()
+    :redo => host.redo_change()
+    :help => @is_help_open = true
+  }
+}
+
+pub fn close_help() { @is_help_open = false }

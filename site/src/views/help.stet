@@ -1,0 +1,34 @@
+import widgets/dialog
+import widgets/shortcuts
+import ../state/commands
+
+pub view Help() {
+  <dialog.Dialog aria-label="How to play" on.close={commands.close_help()}>
+    <div class="help">
+      <h2>"How to play"</h2>
+      <ul>
+        <li>
+          <b>"Bend the table"</b>
+          " by its brass handles. The large ones stretch it, and the small ones dent or bulge it. A rim that would cross itself is refused."
+        </li>
+        <li>
+          <b>"Aim"</b>
+          " by pressing or dragging on the cloth, and drag the saltcellar to start it somewhere else. It always leaves the rim at the angle it arrived."
+        </li>
+        <li>
+          <b>"A visit"</b>
+          " is counted each time the salt enters a guest's circle, however often it bounces there. Starting inside a circle counts too."
+        </li>
+        <li>
+          <b>"Dinner is fair"</b>
+          " when every guest has a visit, and the counts differ by at most one."
+        </li>
+      </ul>
+      <p class="muted">
+        "Tab to a handle or the saltcellar, and the arrow keys move it. Elsewhere:"
+      </p>
+      <shortcuts.Sheet commands={commands.all}/>
+      <button class="primary" on.click={commands.close_help()}>"Back to the table"</button>
+    </div>
+  </dialog.Dialog>
+}

@@ -1,0 +1,23 @@
+// The small buttons beside the title.
+import icons { Icon }
+import ../state/commands { Command }
+
+pub view Toolbar() {
+  <div class="toolbar">
+    <Tool command={:undo}><Icon name={icons.undo_2}/></Tool>
+    <Tool command={:redo}><Icon name={icons.redo_2}/></Tool>
+    <Tool command={:help}><Icon name={icons.circle_question_mark}/></Tool>
+  </div>
+}
+
+view Tool(command: Command, children: view()) {
+  <button
+    class="ghost icon"
+    aria-label={command.label}
+    data-tip={command.label}
+    disabled={not commands.is_available(command)}
+    on.click={commands.run(command)}
+  >
+    children()
+  </button>
+}
