@@ -38,10 +38,10 @@ test "the string that's drawn on the ellipse keeps the law of reflection" {
   expect points.size == 49
   for i in 1..48 {
     at = points[i]
-    expect (at.x / 400.0).hypot(at.y / 260.0).is_near(1.0, 1e-5)
+    expect (at.x / 400.0).hypot(at.y / 260.0).is_near(1.0, 1e-9)
     normal = Vector { x: at.x / (400.0 * 400.0), y: at.y / (260.0 * 260.0) }.with_length(1.0)
     (back, onward) = ((points[i - 1] - at).with_length(1.0), (points[i + 1] - at).with_length(1.0))
-    expect back.cross(normal).is_near(normal.cross(onward), 2e-4)
+    expect back.cross(normal).is_near(normal.cross(onward), 1e-6)
   }
 }
 

@@ -1,37 +1,45 @@
-// One piece of the rim. It's a cubic Bézier curve, which SVG can draw exactly, so the salt bounces
-// off the very line that's on the screen.
+// One piece of the rim. It's a rational cubic Bézier curve, which can be a true arc of a circle or
+// an ellipse. A plain Bézier curve only comes close, and dozens of bounces magnify the difference.
 import ./vector { Vector }
 
 // Halving a piece this often places a point on it to about a billionth of a unit.
 const halvings = 40
 
-// A place on a curve is given by a number t, which is 0 at the start and 1 at the end.
-pub data Curve { start: Vector, start_control: Vector, end_control: Vector, end: Vector }
-
-pub fn Curve.point(self, t: F64) -> Vector {
-  Vector {
-    x: Cubic { a: @start.x, b: @start_control.x, c: @end_control.x, d: @end.x }.at(t),
-    y: Cubic { a: @start.y, b: @start_control.y, c: @end_control.y, d: @end.y }.at(t),
-  }
+// A place on a curve is given by a number t, which is 0 at the start and 1 at the end. The weight
+// is how hard both control points pull, compared with the ends.
+pub data Curve {
+  start: Vector,
+  start_control: Vector,
+  end_control: Vector,
+  end: Vector,
+  weight: F64 = 1.0,
 }
 
-// The direction in which the curve runs. Its length means nothing.
+pub fn Curve.point(self, t: F64) -> Vector {
+  Vector { x: @blend(p => p.x).at(t), y: @blend(p => p.y).at(t) } / @blend(_ => 1.0).at(t)
+}
+
+// How fast the point moves as t grows, and in which direction.
 pub fn Curve.tangent(self, t: F64) -> Vector {
-  middle = @end_control - @start_control
-  (@start_control - @start).toward(middle, t).toward(middle.toward(@end - @end_control, t), t)
+  total = @blend(_ => 1.0)
+  slope = Vector { x: @blend(p => p.x).slope(t), y: @blend(p => p.y).slope(t) }
+  (slope - @point(t) * total.slope(t)) / total.at(t)
 }
 
 // The places where a straight line passes from the curve's right side to its left. On a rim that
 // runs clockwise, those are the ways out, and so never the place that the salt has just left.
 pub fn Curve.exits(self, origin: Vector, heading: Vector) -> List<F64> {
-  offset = Cubic {
-    a: heading.cross(@start - origin),
-    b: heading.cross(@start_control - origin),
-    c: heading.cross(@end_control - origin),
-    d: heading.cross(@end - origin),
-  }
+  @blend(p => heading.cross(p - origin)).rising_roots()
+}
 
-  offset.rising_roots()
+// Some measure of the four points, mixed by their weights.
+fn Curve.blend(self, measure: fn(Vector) -> F64) -> Cubic {
+  Cubic {
+    a: measure(@start),
+    b: measure(@start_control) * @weight,
+    c: measure(@end_control) * @weight,
+    d: measure(@end),
+  }
 }
 
 // A cubic polynomial in Bézier form. It's exactly `a` at 0 and exactly `d` at 1, so two pieces
@@ -41,6 +49,11 @@ data Cubic { a: F64, b: F64, c: F64, d: F64 }
 fn Cubic.at(self, t: F64) -> F64 {
   u = 1.0 - t
   u * u * (u * @a + 3.0 * t * @b) + t * t * (3.0 * u * @c + t * @d)
+}
+
+fn Cubic.slope(self, t: F64) -> F64 {
+  u = 1.0 - t
+  3.0 * (u * u * (@b - @a) + 2.0 * u * t * (@c - @b) + t * t * (@d - @c))
 }
 
 // Where it goes from negative to positive, between 0 and 1.

@@ -9,8 +9,13 @@ const wave = Curve {
 test "a curve has the points and the tangents of its formula" {
   expect wave.point(0.0) == wave.start and wave.point(1.0) == wave.end
   expect wave.point(0.25) == Vector { x: 7.5, y: 5.625 }
-  expect wave.tangent(0.0) == Vector { x: 10.0, y: 20.0 }
-  expect wave.tangent(0.5) == Vector { x: 10.0, y: -10.0 }
+  expect wave.tangent(0.0) == Vector { x: 30.0, y: 60.0 }
+  expect wave.tangent(0.5) == Vector { x: 30.0, y: -30.0 }
+}
+
+test "a weighted curve's tangent is how fast its point moves" {
+  (heavy, t) = (Curve { ..wave, weight: 0.8 }, each(0.1, 0.5, 0.7))
+  expect heavy.tangent(t).distance_to((heavy.point(t + 1e-6) - heavy.point(t - 1e-6)) / 2e-6) < 1e-6
 }
 
 test "a line exits only where it passes from right to left" {

@@ -24,12 +24,15 @@ pub table Shape | label: Str {
 pub Shape is Json
 
 // The rim passes through a knot in the direction of its arm, from both sides, so it has no corner.
-pub data Knot { at: Vector, arm: Vector }
+// The weight is that of the curve from this knot to the next.
+pub data Knot { at: Vector, arm: Vector, weight: F64 = 1.0 }
 
-// Arms of this length make a cubic curve follow an eighth of a circle of radius 1, to within five
-// millionths. The second is the same for a quarter, which it follows to within 0.03%.
-const eighth_arm = 0.265216489839544
-const quarter_arm = 0.552284749830794
+// These make a curve follow an arc of a circle of radius 1 exactly.
+fn arc_arm(sweep: F64) -> F64 { 2.0 * (sweep / 2.0).sin() / (3.0 * arc_weight(sweep)) }
+fn arc_weight(sweep: F64) -> F64 { (1.0 + 2.0 * (sweep / 2.0).cos()) / 3.0 }
+
+const eighth_arm = arc_arm(tau / 8.0)
+const quarter_arm = arc_arm(tau / 4.0)
 
 // The knots of a shape whose handles have each been pulled by so much.
 pub fn knots(shape: Shape, pulls: [Vector]) -> List<Knot> {
@@ -55,6 +58,7 @@ pub fn curves_through(ring: [Knot]) -> List<Curve> {
       start_control: from.at + from.arm,
       end_control: to.at - to.arm,
       end: to.at,
+      weight: from.weight,
     }
   })
 }
@@ -103,6 +107,7 @@ fn ellipse(half_width: F64, half_height: F64) -> List<Knot> {
     Knot {
       at: Vector { x: half_width * around.sin(), y: -half_height * around.cos() },
       arm: Vector { x: half_width * around.cos(), y: half_height * around.sin() } * eighth_arm,
+      weight: arc_weight(tau / 8.0),
     }
   })
 }
@@ -117,7 +122,10 @@ fn egg() -> List<Knot> {
 fn stadium(straight: F64, radius: F64) -> List<Knot> {
   mirrored(
     top: knot(0.0, -radius, straight / 4.0, 0.0),
-    shoulder: knot(straight, -radius, radius * quarter_arm, 0.0),
+    shoulder: Knot {
+      ..knot(straight, -radius, radius * quarter_arm, 0.0),
+      weight: arc_weight(tau / 4.0),
+    },
     side: knot(straight + radius, 0.0, 0.0, radius * quarter_arm),
   )
 }
@@ -125,8 +133,13 @@ fn stadium(straight: F64, radius: F64) -> List<Knot> {
 // A whole ring, from the three knots of its upper right quarter.
 fn mirrored(top: Knot, shoulder: Knot, side: Knot) -> List<Knot> {
   lower_shoulder = knot(shoulder.at.x, -shoulder.at.y, -shoulder.arm.x, shoulder.arm.y)
-  var half: List<Knot> = [top, shoulder, side, lower_shoulder]
-  half + half.map(each => Knot { at: each.at * -1.0, arm: each.arm * -1.0 })
+  var half: List<Knot> = [
+    top,
+    shoulder,
+    Knot { ..side, weight: shoulder.weight },
+    Knot { ..lower_shoulder, weight: top.weight },
+  ]
+  half + half.map(each => Knot { ..each, at: each.at * -1.0, arm: each.arm * -1.0 })
 }
 
 fn knot(x: F64, y: F64, arm_x: F64, arm_y: F64) -> Knot {

@@ -9,19 +9,19 @@ fn points_of(ring: [Knot]) -> List<Vector> {
 }
 
 test "the round table is a circle" {
-  for point in points_of(pulled(:round, [])) { expect point.length().is_near(290.0, 0.002) }
+  for point in points_of(pulled(:round, [])) { expect point.length().is_near(290.0, 1e-9) }
 }
 
 test "pulling opposite handles apart makes a true ellipse" {
   for point in points_of(pulled(:round, [(2, Vector { x: 110.0 }), (6, Vector { x: -110.0 })])) {
-    expect (point.x / 400.0).hypot(point.y / 290.0).is_near(1.0, 1e-5)
+    expect (point.x / 400.0).hypot(point.y / 290.0).is_near(1.0, 1e-12)
   }
 }
 
 test "the stadium is everywhere 230 from the line down its middle" {
   for point in points_of(pulled(:stadium, [])) {
     middle = point.nearest_between(Vector { x: -170.0 }, Vector { x: 170.0 })
-    expect point.distance_to(middle).is_near(230.0, 0.07)
+    expect point.distance_to(middle).is_near(230.0, 1e-9)
   }
 }
 
@@ -44,6 +44,7 @@ test "each piece joins the next without a gap or a corner" (shape: Shape, pulls:
   for i, curve in curves {
     next = curves[(i + 1) % curves.size]
     expect curve.end == next.start
-    expect curve.tangent(1.0).distance_to(next.tangent(0.0)) < 1e-9
+    expect curve.tangent(1.0).with_length(1.0).distance_to(next.tangent(0.0).with_length(1.0))
+      < 1e-9
   }
 }

@@ -14,6 +14,12 @@ test "on the round table, a shot from halfway out draws a triangle" {
   expect shot.length().is_near(3.5 * 502.29, 0.5)
 }
 
+test "on the round table, a shot through the middle never drifts from its line" {
+  aim = each(0..45) * degree
+  last = Shot.across(rim_of(:round), Vector {}, aim, 96).legs[95]
+  expect last.hit.at.distance_to(angle.step(aim) * -290.0) < 0.1
+}
+
 test "on the ellipse, a shot from one focus goes through the other" {
   focus = Vector { x: (400.0 * 400.0 - 260.0 * 260.0).sqrt() }
   shot = Shot.across(rim_of(:ellipse), focus, (each(0..36) * 10 + 3) * degree, 2)

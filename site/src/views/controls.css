@@ -17,6 +17,7 @@
 .thumbnail path { fill: #134443; stroke: #c98a4f; stroke-width: 44; }
 
 .slider { display: grid; grid-template-columns: 4rem 1fr 1.8rem; gap: 0.5rem; align-items: center; font-weight: 400; }
+.slider > * { grid-column: auto; }
 .slider input { min-width: 0; min-height: 0; height: 1.4rem; }
 .amount, .bearing { font-weight: 600; font-variant-numeric: tabular-nums; text-align: end; }
 .mirror { font-weight: 400; }

@@ -11,9 +11,17 @@ pub fn pair(point: Vector) -> Text { "{number(point.x)},{number(point.y)}" }
 pub fn pairs(points: [Vector]) -> Text { points.map(pair).join(" ") }
 pub fn move_to(point: Vector) -> Text { "translate({pair(point)})" }
 
+// SVG has no rational curves, so each is drawn as three plain ones that match its points and
+// tangents.
 pub fn closed_path(curves: [Curve]) -> Text {
-  pieces = curves.map(curve => "C {pairs([curve.start_control, curve.end_control, curve.end])}")
+  pieces =
+    curves.flat_map(curve => List.filled_by(3, i => part_of(curve, F64(i) / 3.0, F64(i + 1) / 3.0)))
   "M {pair(curves[0].start)} {pieces.join(" ")} Z"
+}
+
+fn part_of(curve: Curve, from: F64, to: F64) -> Text {
+  (start, end, arm) = (curve.point(from), curve.point(to), (to - from) / 3.0)
+  "C {pairs([start + curve.tangent(from) * arm, end - curve.tangent(to) * arm, end])}"
 }
 
 // Adding zero turns a negative zero into a plain one.
