@@ -89,9 +89,9 @@ fn Shape.unbent(self) -> List<Knot> {
     :egg => egg()
     :stadium => stadium(straight: 170.0, radius: 230.0)
     :cushion => mirrored(
-      top: knot(0.0, -270.0, 105.0, 0.0),
-      shoulder: knot(290.0, -235.0, 48.0, 42.0),
-      side: knot(330.0, 0.0, 0.0, 85.0),
+      top: knot(0.0, -280.0, 120.0, 0.0),
+      shoulder: knot(275.0, -228.0, 46.0, 38.0),
+      side: knot(335.0, 0.0, 0.0, 100.0),
     )
     :peanut => mirrored(
       top: knot(0.0, -150.0, 85.0, 0.0),
