@@ -49,6 +49,8 @@ aside section {
   background: var(--panel);
 }
 
+.switches { display: flex; flex-wrap: wrap; justify-content: space-between; gap: 0.5rem; }
+
 h2 { font-family: var(--font-heading); }
 aside h2 { font-size: 1.2rem; font-weight: 500; color: var(--cream); }
 

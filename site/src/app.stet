@@ -1,5 +1,6 @@
 import widgets/tooltips
 import ./state/commands
+import ./views/advice { Advice, ButlerSwitch }
 import ./views/announcer { Announcer }
 import ./views/controls { AimButtons, MirrorSwitch, PartySliders, ShapePicker }
 import ./views/help { Help }
@@ -25,7 +26,8 @@ view Page() {
       </section>
       <section aria-label="Your shot">
         <AimButtons/>
-        <MirrorSwitch/>
+        <div class="switches"><MirrorSwitch/><ButlerSwitch/></div>
+        <Advice/>
       </section>
       <Tally/>
     </aside>

@@ -5,6 +5,7 @@ import ../rules/vector { Vector }
 import ../state/hand
 import ../state/host
 import ../state/playback
+import ./advice { Dial }
 import ./drawing
 
 const handle_names: List<Text> = [
@@ -26,7 +27,10 @@ pub view Handles() {
 }
 
 pub view Saltcellar() {
-  if playback.stage == :aiming { <Arrow/> }
+  if playback.stage == :aiming {
+    <Dial/>
+    <Arrow/>
+  }
 
   // The salt is always picked up from where it started, so its ring stays there once it has gone.
   <Piece grip={:salt} at={host.laid.salt} label="Saltcellar"><circle class="start" r="11"/></Piece>

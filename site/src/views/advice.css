@@ -1,0 +1,9 @@
+label { font-weight: 400; }
+
+.advice { display: flex; align-items: center; justify-content: space-between; gap: 0.5rem; }
+.advice p { margin: 0; color: var(--good); font-size: 0.8rem; }
+.advice button { flex: none; }
+
+.dial { pointer-events: none; }
+.dial circle { fill: none; stroke: #06191bc0; stroke-width: 24; }
+.dial path { stroke: var(--good); stroke-width: 1.8; }

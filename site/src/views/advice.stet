@@ -1,0 +1,49 @@
+// The butler's advice: a line in the panel, and a dial round the salt.
+import ../rules/angle
+import ../rules/plan { Aim }
+import ../state/butler
+import ../state/host
+import ./drawing
+
+const dial_radius = 50.0
+
+pub view ButlerSwitch() {
+  <label>
+    <input type="checkbox" role="switch" checked={butler.is_asked} on.change={butler.set_asked(checked)}/>
+    "Ask the butler"
+  </label>
+}
+
+pub view Advice() {
+  if butler.is_asked {
+    <div class="advice">
+      <p>{advice(butler.fair_aims)}</p>
+      <button class="small" disabled={butler.fair_aims?.is_empty() else true} on.click={butler.turn_to_fair_aim()}>
+        "Next fair aim"
+      </button>
+    </div>
+  }
+}
+
+fn advice(fair_aims: List<Aim>?) -> Text {
+  aims = fair_aims else return "He's trying every whole degree…"
+  match aims.size {
+    0 => "No whole degree is fair from here."
+    1 => "1 of 360 whole degrees is fair."
+    else => "{aims.size} of 360 whole degrees are fair."
+  }
+}
+
+pub view Dial() {
+  if butler.fair_aims is some(aims) {
+    <g class="dial" transform={drawing.move_to(host.laid.salt)}>
+      <circle r={dial_radius + 9.0}/>
+      <path d={aims.map(tick).join(" ")}/>
+    </g>
+  }
+}
+
+fn tick(aim: Aim) -> Text {
+  direction = angle.step(aim * angle.degree / 10)
+  "M {drawing.pairs([direction * dial_radius, direction * (dial_radius + 18.0)])}"
+}
