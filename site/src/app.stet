@@ -2,8 +2,9 @@ import widgets/tooltips
 import ./state/commands
 import ./views/advice { Advice, ButlerSwitch }
 import ./views/announcer { Announcer }
-import ./views/controls { AimButtons, MirrorSwitch, PartySliders, ShapePicker }
+import ./views/controls { AimButtons, MirrorSwitch }
 import ./views/help { Help }
+import ./views/menu { Menu }
 import ./views/room { Room }
 import ./views/tally { Tally }
 import ./views/toolbar { Toolbar }
@@ -20,10 +21,7 @@ view Page() {
       <Announcer/>
     </main>
     <aside>
-      <section aria-label="The party">
-        <ShapePicker/>
-        <PartySliders/>
-      </section>
+      <Menu/>
       <section aria-label="Your shot">
         <AimButtons/>
         <div class="switches"><MirrorSwitch/><ButlerSwitch/></div>

@@ -8,17 +8,21 @@ import ./vector { Vector }
 
 pub type Grip = handle(Handle) | salt | aim
 
-// A press takes the nearest piece within `slack` of it. Anywhere else on the table, it aims.
-pub fn Grip.at(laid: Setting, point: Vector, slack: F64) -> Grip? {
+// A press takes the nearest loose piece within `slack` of it. Anywhere else on the table, it aims.
+pub fn Grip.at(laid: Setting, point: Vector, slack: F64, is_loose: fn(Grip) -> Bool) -> Grip? {
   var nearest: Grip? = none, distance = slack
   for piece in List.filled_by(handle_count, i => Grip.handle(i)) + [Grip.salt] {
-    if piece.position(laid).distance_to(point) <= distance {
+    if is_loose(piece) and piece.position(laid).distance_to(point) <= distance {
       nearest = piece
       distance = piece.position(laid).distance_to(point)
     }
   }
 
-  if nearest is none and laid.rim.surrounds(point, 0.0) { Grip.aim } else { nearest }
+  if nearest is none and is_loose(:aim) and laid.rim.surrounds(point, 0.0) {
+    Grip.aim
+  } else {
+    nearest
+  }
 }
 
 pub fn Grip.position(self, laid: Setting) -> Vector {

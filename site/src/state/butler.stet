@@ -14,7 +14,9 @@ var survey: Survey? = none
 live question = Plan { ..host.plan, aim: 0 }
 
 // This is none until he has an answer for the table as it's laid now.
-pub live fair_aims: List<Aim>? = if @is_asked and @survey is some(survey) and survey.of == @question {
+pub live fair_aims: List<Aim>? = if @is_asked
+    and @survey is some(survey)
+    and survey.of == @question {
   survey.fair_aims
 } else {
   none

@@ -13,12 +13,20 @@ pub live held = @drag?.grip
 
 pub fn set_mirrored(is_on: Bool) { @is_mirrored = is_on }
 
+fn is_loose(grip: Grip) -> Bool {
+  match grip {
+    :handle(_) => host.may_bend
+    :salt => host.may_move_salt
+    :aim => host.may_aim
+  }
+}
+
 pub fn press(pointer: Int, point: Vector, slack: F64) {
   // A second finger doesn't take over from the first.
   if @drag is some(drag) and drag.pointer != pointer { return }
 
   host.keep()
-  grip = Grip.at(host.laid, point, slack) else return
+  grip = Grip.at(host.laid, point, slack, each => is_loose(each)) else return
   @drag = Drag { grip, pointer, from: point, before: host.laid }
   move(pointer, point)
 }

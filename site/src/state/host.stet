@@ -2,11 +2,13 @@
 // kept.
 import extra/undo
 import ../rules/curve { Curve }
+import ../rules/dinners { Dinner }
 import ../rules/plan { Plan, Spot }
 import ../rules/rim { Refusal }
 import ../rules/setting { Setting }
 import ../rules/shape
 import ./playback
+import ./progress
 
 const first_plan = Plan {
   shape: :ellipse,
@@ -20,18 +22,52 @@ const first_plan = Plan {
 // A rim that was asked for and couldn't be built.
 pub data Refused { curves: List<Curve>, why: Refusal }
 
-pub var laid = Setting.of(first_plan) catch _ { panic("the first table is refused") }
-pub var kept = first_plan
+// This is none at the open table, where anything may be changed.
+pub var dinner: Dinner? = none
+
+pub var laid = lay(progress.open_table else first_plan)
+pub var kept = @laid.plan
 pub var refused: Refused? = none
 pub var history = undo.History<Plan>.new()
 
 pub live plan = @laid.plan
 pub live outcome = @laid.pass_salt(@plan.aim)
 
+pub live may_bend = @dinner?.may_bend else true
+pub live may_move_salt = @dinner?.may_move_salt else true
+pub live may_aim = @dinner?.may_aim else true
+
+// A saved plan could have been edited by hand into one that's refused.
+fn lay(wanted: Plan) -> Setting {
+  Setting.of(wanted) catch _ {
+    Setting.of(first_plan) catch _ { panic("the first table is refused") }
+  }
+}
+
+pub fn open_table() { begin(none, progress.open_table else first_plan) }
+
+// Choosing the current dinner starts it over, which can be undone.
+pub fn open_dinner(chosen: Dinner) {
+  if @dinner == chosen {
+    change(dinners.opening(chosen))
+  } else {
+    begin(chosen, dinners.opening(chosen))
+  }
+}
+
+fn begin(chosen: Dinner?, start: Plan) {
+  @dinner = chosen
+  @laid = lay(start)
+  @kept = @plan
+  @history.clear()
+  forget_refusal()
+  playback.clear()
+}
+
 // If the plan is refused, the table stays as it was.
 pub fn try_out(wanted: Plan) {
   forget_refusal()
-  if wanted == @plan { return }
+  if wanted == @plan or @dinner?.allows(wanted) == false { return }
 
   @laid = Setting.of(wanted) catch why {
     @refused = Refused { curves: shape.curves_through(wanted.knots()), why }
@@ -47,6 +83,11 @@ pub fn keep() {
 
   @history.record(@kept)
   @kept = @plan
+  save()
+}
+
+fn save() {
+  if @dinner is none { progress.save_open_table(@kept) }
 }
 
 pub fn change(wanted: Plan) {
@@ -57,11 +98,16 @@ pub fn change(wanted: Plan) {
 pub fn turn(tenths: Int) { change(@plan.turned(tenths)) }
 
 pub fn undo_change() {
-  if @history.undo(edit @kept) { try_out(@kept) }
+  if @history.undo(edit @kept) { return_to_kept() }
 }
 
 pub fn redo_change() {
-  if @history.redo(edit @kept) { try_out(@kept) }
+  if @history.redo(edit @kept) { return_to_kept() }
+}
+
+fn return_to_kept() {
+  try_out(@kept)
+  save()
 }
 
 pub fn forget_refusal() {

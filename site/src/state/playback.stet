@@ -1,6 +1,7 @@
 // Plays the shot out. Its whole course is known from the start, so this only keeps how far along it
 // is.
 import ./host
+import ./progress
 
 // The salt sets off slowly enough to follow, and gathers speed so that a long shot doesn't drag.
 const first_speed = 480.0
@@ -42,6 +43,7 @@ fn start() {
 fn finish() {
   @distance = F64.infinity()
   @stage = :finished
+  if host.dinner is some(dinner) and host.outcome.verdict == :fair { progress.note_fair(dinner) }
 }
 
 pub fn clear() { @stage = :aiming }

@@ -9,7 +9,12 @@ const dial_radius = 50.0
 
 pub view ButlerSwitch() {
   <label>
-    <input type="checkbox" role="switch" checked={butler.is_asked} on.change={butler.set_asked(checked)}/>
+    <input
+      type="checkbox"
+      role="switch"
+      checked={butler.is_asked}
+      on.change={butler.set_asked(checked)}
+    />
     "Ask the butler"
   </label>
 }
@@ -18,7 +23,11 @@ pub view Advice() {
   if butler.is_asked {
     <div class="advice">
       <p>{advice(butler.fair_aims)}</p>
-      <button class="small" disabled={butler.fair_aims?.is_empty() else true} on.click={butler.turn_to_fair_aim()}>
+      <button
+        class="small"
+        disabled={not host.may_aim or (butler.fair_aims?.is_empty() else true)}
+        on.click={butler.turn_to_fair_aim()}
+      >
         "Next fair aim"
       </button>
     </div>

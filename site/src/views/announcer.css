@@ -2,7 +2,7 @@
   display: flex;
   align-items: center;
   justify-content: space-between;
-  gap: 0.5rem 1.5rem;
+  gap: 0.5rem 0.75rem;
   width: min(100%, 46rem);
   margin: auto;
   padding: 0.7rem 0.9rem 0.7rem 1.25rem;
@@ -14,9 +14,12 @@
 h2 { font-size: 1.3rem; font-weight: 500; color: var(--cream); }
 h2[data-tone="good"] { color: var(--good); }
 h2[data-tone="bad"] { color: var(--bad); }
+.news { flex: 1; }
 p { margin: 0; color: var(--muted-foreground); }
 
-button { flex: none; min-width: 11rem; min-height: 2.9rem; font-size: 1rem; font-weight: 600; }
+button { flex: none; min-height: 2.9rem; font-size: 1rem; font-weight: 600; }
+.primary { min-width: 11rem; }
+.next { background: var(--good); color: #12260f; }
 
 /* The room for the words is fixed, so that the button doesn't move as they change. */
 @media (max-width: 36rem) {

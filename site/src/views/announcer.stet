@@ -1,5 +1,6 @@
 // The bar under the table, which says how things stand and has the main button.
 import icons { Icon }
+import ../state/butler
 import ../state/host
 import ../state/playback
 import ./words
@@ -21,6 +22,13 @@ pub view Announcer() {
         :finished => <Result/>
       }
     </div>
+    if playback.stage == :finished
+        and host.outcome.verdict == :fair
+        and host.dinner?.next() is some(next) {
+      <button class="next" on.click={host.open_dinner(next)}>
+        "Next dinner" <Icon name={icons.arrow_right}/>
+      </button>
+    }
     // This is one button throughout, so that it keeps the focus as its job changes.
     <button class="primary" on.click={playback.start_or_skip()}>
       match playback.stage {
@@ -33,14 +41,10 @@ pub view Announcer() {
 }
 
 view Forecast() {
-  if host.outcome.verdict is :left_out(seats) {
-    <News
-      headline="Take aim"
-      detail="This line won't reach {if seats.size == host.plan.guests { "anyone" } else { words.names(seats) }}."
-    />
-  } else {
-    <News headline="Take aim" detail="This line reaches everyone. Will it favor anyone?"/>
-  }
+  <News
+    headline={if host.may_aim { "Take aim" } else { "Bend the rim" }}
+    detail={words.forecast(host.outcome.verdict, host.plan.guests, butler.is_asked)}
+  />
 }
 
 view Result() {

@@ -34,6 +34,7 @@ pub view MirrorSwitch() {
       type="checkbox"
       role="switch"
       checked={hand.is_mirrored}
+      disabled={not host.may_bend}
       on.change={hand.set_mirrored(checked)}
     />
     "Mirror my pulls"
@@ -99,7 +100,13 @@ pub view AimButtons() {
 }
 
 view Turn(tenths: Int, label: Str, children: view()) {
-  <button class="icon small" aria-label={label} data-tip={label} on.click={host.turn(tenths)}>
+  <button
+    class="icon small"
+    aria-label={label}
+    data-tip={label}
+    disabled={not host.may_aim}
+    on.click={host.turn(tenths)}
+  >
     children()
   </button>
 }

@@ -33,7 +33,11 @@ pub view Saltcellar() {
   }
 
   // The salt is always picked up from where it started, so its ring stays there once it has gone.
-  <Piece grip={:salt} at={host.laid.salt} label="Saltcellar"><circle class="start" r="11"/></Piece>
+  if host.may_move_salt {
+    <Piece grip={:salt} at={host.laid.salt} label="Saltcellar">
+      <circle class="start" r="11"/>
+    </Piece>
+  }
   <g class="salt" transform={drawing.move_to(playback.salt)}>
     <circle class="glass" r="15"/>
     <circle class="cap" r="10"/>

@@ -5,7 +5,7 @@
 .wood { fill: none; stroke: #96592f; }
 .wood.dark-edge { stroke: #5d331b; }
 .wood.shine { stroke: #c98a4f; }
-.cloth, .rim-shade, .reach, .chalk, .string { cursor: crosshair; }
+.may-aim :is(.cloth, .rim-shade, .reach, .chalk, .string) { cursor: crosshair; }
 .rim-shade { fill: none; stroke: #0004; stroke-width: 10; }
 
 .reach { fill: currentColor; fill-opacity: 0.1; stroke: currentColor; stroke-opacity: 0.55; stroke-width: 1.5; }

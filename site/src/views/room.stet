@@ -13,6 +13,7 @@ import ./pieces { Handles, Saltcellar }
 pub view Room() {
   <svg
     class="room"
+    class.may-aim={host.may_aim}
     viewBox={drawing.view_box}
     role="group"
     aria-label="The table"
@@ -36,7 +37,7 @@ pub view Room() {
         visits={playback.counts.get(seat) else 0}
       />
     }
-    <Handles/>
+    if host.may_bend { <Handles/> }
     <Saltcellar/>
     if host.refused is some(refused) { <RefusedRim refused={refused}/> }
   </svg>

@@ -15,6 +15,18 @@ pub fn explain(verdict: Verdict, counts: [Size]) -> Text {
   }
 }
 
+// Anyone can see whom the chalk line misses, but only the butler can tell whether it's even.
+pub fn forecast(verdict: Verdict, guests: Int, asks_butler: Bool) -> Text {
+  match verdict {
+    :left_out(seats) if seats.size == guests => "This line won't reach anyone."
+    :left_out(seats) => "This line won't reach {names(seats)}."
+    _ if not asks_butler => "This line reaches everyone. Will it favor anyone?"
+    :fair => "The butler nods. This line is fair."
+    :uneven(favored, slighted) =>
+      "The butler frowns. This line favors {names([favored])} over {names([slighted])}."
+  }
+}
+
 pub table reason(fault: Fault) -> Str {
   :crosses_itself => "The rim would cross itself."
   :kinked         => "The rim can't bend that sharply."
@@ -23,9 +35,9 @@ pub table reason(fault: Fault) -> Str {
   :too_large      => "That would leave no room for the chairs."
 }
 
-pub fn visits(count: Int) -> Text { count.with_noun("visit", "visits") }
+fn visits(count: Int) -> Text { count.with_noun("visit", "visits") }
 
-pub fn names(seats: [Int]) -> Text {
+fn names(seats: [Int]) -> Text {
   all = seats.map(seat => Guest.at(seat).label)
   if all.size <= 1 { return all.join("") }
   "{all[..all.size - 1].join(", ")} or {all[all.size - 1]}"
@@ -37,3 +49,7 @@ expect explain(:left_out([1]), [2, 0]) == "The salt never reached Bo."
 expect explain(:left_out([0, 1, 3]), [0, 0, 7, 0]) == "The salt never reached Ada, Bo or Dev."
 expect explain(:left_out([0, 1]), [0, 0]) == "The salt never came within anyone's reach."
 expect explain(:uneven(2, 0), [1, 2, 6]) == "Cleo had 6 visits, and Ada only 1."
+
+expect forecast(:fair, 3, false) == forecast(:uneven(2, 0), 3, false)
+expect forecast(:fair, 3, true) == "The butler nods. This line is fair."
+expect forecast(:uneven(2, 0), 3, true) == "The butler frowns. This line favors Cleo over Ada."

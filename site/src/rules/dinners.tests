@@ -1,0 +1,44 @@
+import ./setting { Setting }
+import ./vector { Vector }
+
+fn is_fair(plan: Plan) -> Bool { Setting.of(plan).pass_salt(plan.aim).verdict == :fair }
+
+fn solution(dinner: Dinner) -> Plan {
+  start = opening(dinner)
+  match dinner {
+    :supper => Plan { ..start, aim: 380 }
+    :corners => Plan { ..start, aim: 200 }
+    :long => Plan { ..start, salt: Spot { y: 220 }, aim: 900 }
+    :egg => start.pulled(4, Vector { y: -80.0 }, false)
+    :stadium => Plan { ..start, aim: 1030 }
+    :banquet => Plan {
+      ..start.pulled(0, Vector { y: -90.0 }, true),
+      salt: Spot { x: -380 },
+      aim: 300,
+    }
+  }
+}
+
+test "every dinner opens unfair, and can be made fair within its rules" {
+  dinner = each(Dinner.all)
+  expect not is_fair(opening(dinner))
+  expect dinner.allows(solution(dinner)) and is_fair(solution(dinner))
+}
+
+test "a dinner allows no change that it doesn't offer" {
+  dinner = each(Dinner.all)
+  start = opening(dinner)
+  expect dinner.allows(start.turned(1)) == dinner.may_aim
+  expect dinner.allows(start.pulled(1, Vector { x: 1.0 }, false)) == dinner.may_bend
+  expect dinner.allows(Plan { ..start, salt: Spot { x: 1 } }) == dinner.may_move_salt
+  expect not dinner.allows(Plan { ..start, guests: 2 })
+    and not dinner.allows(Plan { ..start, reach: 140 })
+}
+
+test "as its story says, hardly any aim from the middle of the long table is fair" {
+  laid = Setting.of(opening(:long))
+  expect List
+      .filled_by(360, degree => laid.pass_salt(degree * 10).verdict)
+      .count(each => each == :fair)
+    <= 3
+}
