@@ -1,5 +1,7 @@
+import widgets/toasts
 import widgets/tooltips
 import ./state/commands
+import ./state/sharing
 import ./views/advice { Advice, ButlerSwitch }
 import ./views/announcer { Announcer }
 import ./views/controls { AimButtons, MirrorSwitch }
@@ -8,6 +10,8 @@ import ./views/menu { Menu }
 import ./views/room { Room }
 import ./views/tally { Tally }
 import ./views/toolbar { Toolbar }
+
+task arrive { sharing.open_link() }
 
 view Page() {
   <div class="page dark" on.keydown={commands.hear(event)}>
@@ -30,6 +34,7 @@ view Page() {
       <Tally/>
     </aside>
     if commands.is_help_open { <Help/> }
+    <toasts.ToastList/>
     <tooltips.Tooltips/>
   </div>
 }

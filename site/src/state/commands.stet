@@ -3,6 +3,7 @@ import widgets/shortcuts
 import ./hand
 import ./host
 import ./playback
+import ./sharing
 
 pub table Command | label: Str               | keys: Str {
   pass            | "Pass the salt, or skip" | "p"
@@ -13,6 +14,8 @@ pub table Command | label: Str               | keys: Str {
   cancel          | "Put a drag back"        | "escape"
   undo            | "Undo"                   | "mod+z"
   redo            | "Redo"                   | "mod+shift+z"
+  share | "Copy a link to this table" | "l"
+  save | "Save the string drawing" | "s"
   help            | "How to play"            | "?"
 }
 
@@ -25,6 +28,7 @@ pub fn is_available(command: Command) -> Bool {
   match command {
     :undo => host.history.can_undo()
     :redo => host.history.can_redo()
+    :save => playback.stage == :finished
     else => true
   }
 }
@@ -45,6 +49,8 @@ pub fn run(command: Command) {
     :cancel => hand.cancel()
     :undo => host.undo_change()
     :redo => host.redo_change()
+    :share => sharing.copy_link()
+    :save => sharing.save_drawing()
     :help => @is_help_open = true
   }
 }

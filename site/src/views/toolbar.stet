@@ -6,6 +6,8 @@ pub view Toolbar() {
   <div class="toolbar">
     <Tool command={:undo}><Icon name={icons.undo_2}/></Tool>
     <Tool command={:redo}><Icon name={icons.redo_2}/></Tool>
+    <Tool command={:share}><Icon name={icons.link}/></Tool>
+    <Tool command={:save}><Icon name={icons.download}/></Tool>
     <Tool command={:help}><Icon name={icons.circle_question_mark}/></Tool>
   </div>
 }

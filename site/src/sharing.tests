@@ -1,0 +1,58 @@
+import test_tabs { css, open_tab }
+import ./helpers { aim, counts, is_at, news, pass_and_skip, rim_path, string }
+
+with test_tabs
+
+const round_for_three = "/?table=round_900_3_60_12_0_-145" + "_0".repeat(16)
+
+test "a friend who follows a link gets the same table and the same shot" {
+  tab = open_tab("/")
+  tab.click("Stadium")
+  tab.press_in(css("[aria-label='Lower left handle']"), "up")
+  tab.type("Guests", "9")
+  tab.click("Copy a link to this table")
+  (_, query) = (tab.copied() else "").cut('?')
+  pass_and_skip(tab)
+
+  friend = open_tab("/?{query else ""}", browser: "phone")
+  pass_and_skip(friend)
+  expect rim_path(friend) == rim_path(tab) and string(friend) == string(tab)
+  expect counts(friend) == counts(tab) and counts(friend).size == 9
+}
+
+test "a link can be undone, and doesn't come back at a reload" {
+  tab = open_tab("/")
+  tab.click("Peanut")
+  tab.visit(round_for_three)
+  expect is_at(tab, "Right handle", 290.0, 0.0) and aim(tab) == 90.0
+  tab.click("Undo")
+  tab.reload()
+  expect is_at(tab, "Right handle", 410.0, 0.0) and counts(tab).size == 6
+}
+
+test "a damaged link is explained" {
+  tab = open_tab("/?table=round_900")
+  expect tab.is_visible("That link is damaged, so here's your own table.") and counts(tab).size == 6
+}
+
+test "a link can't bring in a rim that crosses itself" {
+  tab = open_tab("/?table=stadium_0_3_60_12_0_0_0_520" + "_0".repeat(14))
+  expect news(tab) == ["The carpenter refuses", "The rim would cross itself."]
+  expect is_at(tab, "Top handle", 0.0, -260.0) and counts(tab).size == 6
+}
+
+test "the saved drawing has the rim and every leg of the string" {
+  tab = open_tab(round_for_three)
+  expect tab.is_disabled("Save the string drawing")
+  tab.press("s")
+  expect tab.downloads().is_empty()
+
+  pass_and_skip(tab)
+  tab.click("Save the string drawing")
+  [file] = tab.downloads() else panic("there should be one file")
+  picture = file.text()
+  expect file.name == "pass-the-salt.svg" and picture.contains(rim_path(tab))
+  expect picture.lines().count(line => line.starts_with("<polyline")) == 12
+  expect picture.contains(`points="0.0,-145.0 251.1,-145.0"`)
+  expect picture.contains(`points="251.1,-145.0 0.0,290.0"`)
+}
