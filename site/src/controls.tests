@@ -1,4 +1,4 @@
-import test_tabs { css, open_tab, role }
+import test_tabs { css, open_tab, role, wait }
 import ./helpers { aim, counts, drag, hold, is_at, news, pass_and_skip, point, rim_path, string }
 
 with test_tabs
@@ -97,4 +97,17 @@ test "the help opens and closes" {
   expect tab.is_visible(role(:dialog, "How to play"))
   tab.click("Back to the table")
   expect tab.count(css("dialog")) == 0
+}
+
+test "sound starts off, and a shot plays to its end with it on" {
+  tab = open_tab("/")
+  expect tab.attribute("Sound", "aria-pressed") == "false"
+  tab.click("Sound")
+  expect tab.attribute("Sound", "aria-pressed") == "true"
+  tab.click("Round")
+  tab.type("Guests", "12")
+  tab.type("Bounces", "12")
+  tab.click("Pass the salt")
+  wait(8s)
+  expect tab.is_visible("12 of 12 bounces")
 }

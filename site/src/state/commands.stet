@@ -1,5 +1,6 @@
 // What the toolbar and the keyboard can do.
 import widgets/shortcuts
+import ./chimes
 import ./hand
 import ./host
 import ./playback
@@ -16,6 +17,7 @@ pub table Command | label: Str               | keys: Str {
   redo            | "Redo"                   | "mod+shift+z"
   share | "Copy a link to this table" | "l"
   save | "Save the string drawing" | "s"
+  sound | "Sound" | "m"
   help            | "How to play"            | "?"
 }
 
@@ -51,6 +53,7 @@ pub fn run(command: Command) {
     :redo => host.redo_change()
     :share => sharing.copy_link()
     :save => sharing.save_drawing()
+    :sound => chimes.toggle()
     :help => @is_help_open = true
   }
 }

@@ -1,5 +1,6 @@
 // Plays the shot out. Its whole course is known from the start, so this only keeps how far along it
 // is.
+import ./chimes
 import ./host
 import ./progress
 
@@ -43,7 +44,10 @@ fn start() {
 fn finish() {
   @distance = F64.infinity()
   @stage = :finished
-  if host.dinner is some(dinner) and host.outcome.verdict == :fair { progress.note_fair(dinner) }
+  if host.outcome.verdict != :fair { return }
+
+  chimes.toast(host.plan.guests)
+  if host.dinner is some(dinner) { progress.note_fair(dinner) }
 }
 
 pub fn clear() { @stage = :aiming }
@@ -58,8 +62,16 @@ task roll {
     // A hidden tab gets no frames, so a long gap counts as a short one.
     seconds = min(now - last_frame, 100.0) / 1000.0
     last_frame = now
-    @distance += min(first_speed + speed_gain * @distance, top_speed) * seconds
+    advance(min(first_speed + speed_gain * @distance, top_speed) * seconds)
   }
 
   finish()
+}
+
+fn advance(step: F64) {
+  before = host.outcome.counts_after(@distance)
+  @distance += step
+  for seat, count in host.outcome.counts_after(@distance) {
+    if count > before[seat] { chimes.ring(seat) }
+  }
 }
