@@ -68,3 +68,12 @@ fn entries(points: [Vector], center: Vector, radius: F64) -> Int {
 
   total
 }
+
+test "a finished shot is called steady on the ellipse, and a scatter on the stadium" {
+  tab = open_tab("/")
+  pass_and_skip(tab)
+  expect tab.has_text(css(".tally small"), "A steady pattern.")
+  tab.click("Stadium")
+  pass_and_skip(tab)
+  expect tab.has_text(css(".tally small"), "A scatter.")
+}

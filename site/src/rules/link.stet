@@ -37,7 +37,7 @@ test "a plan reads back from its link" (plan: Plan) { expect read(write(plan)) =
 
 test "a link that's cut short or out of range isn't read" {
   good = "egg_820_6_90_48_-40_150" + "_0".repeat(16)
-  expect read(good) is some(_)
+  expect read(good) is not none
   expect read(good.first_bytes(good.size - 2)) is none and read("") is none
   expect read(good.replace("_6_", "_13_")) is none and read(good.replace("egg", "cube")) is none
 }

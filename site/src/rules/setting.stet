@@ -49,6 +49,18 @@ pub fn Setting.pass_salt(self, aim: Aim) -> Outcome {
   Outcome { shot, visits, verdict: fairness.judge(visits.map(each => each.size)) }
 }
 
+// Tells a steady pattern from a scatter, by sending a twin that's aimed a thousandth of a degree to
+// the right. This is the number of the first bounce at which they're a saltcellar's width apart.
+pub fn Setting.twin_parts_at(self, shot: Shot) -> Int? {
+  aim = (try shot.legs.first()).heading + angle.degree / 1000
+  twin = Shot.across(@rim, shot.start, aim % angle.full_turn, shot.legs.size)
+  for i, leg in twin.legs {
+    if leg.hit.at.distance_to(shot.legs[i].hit.at) > 30.0 { return i + 1 }
+  }
+
+  none
+}
+
 pub fn Outcome.counts(self) -> List<Size> { @visits.map(each => each.size) }
 
 // The counts as they stand when the salt has gone this far.

@@ -31,3 +31,15 @@ test "any plan is either refused or can be played to its end" (plan: Plan, bend:
   expect outcome.shot.legs.size == plan.bounces
   expect outcome.counts_after(outcome.shot.length()) == outcome.counts()
 }
+
+test "a twin shot stays close on the round table" {
+  laid = Setting.of(Plan { ..for_four, salt: Spot { x: 70, y: 100 }, bounces: 96 })
+  expect laid.twin_parts_at(laid.pass_salt(each(0..12) * 300).shot) is none
+}
+
+// Along an ellipse's length, each bounce multiplies a gap by (1 + e) / (1 - e), which is 7.33 here.
+// The twin is 0.007 off at the first bounce, 0.03 at the second, and so past 30 at the sixth.
+test "a twin shot strays from the long axis of the ellipse" {
+  laid = Setting.of(Plan { ..for_four, shape: :ellipse })
+  expect laid.twin_parts_at(laid.pass_salt(900).shot) == 6
+}

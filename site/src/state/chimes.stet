@@ -7,7 +7,8 @@ const middle_c = 261.63
 
 pub var is_on = false
 
-// A browser allows sound only after a click or a key press, so this is made when sound is turned on.
+// A browser allows sound only after a click or a key press, so this is made when sound is turned
+// on.
 var audio: AudioContext? = none
 
 pub fn toggle() {
@@ -26,7 +27,8 @@ pub fn ring(seat: Int, delay: F64 = 0.0) {
   context = @audio else return
 
   start = context.current_time + delay
-  tone = OscillatorNode(context, frequency: middle_c * (F64(notes[seat]) / 12.0).exp2(), type: :triangle)
+  tone =
+    OscillatorNode(context, frequency: middle_c * (F64(notes[seat]) / 12.0).exp2(), type: :triangle)
   volume = GainNode(context)
   volume.gain.set_value_at_time(0.12, start)
   volume.gain.exponential_ramp_to_value_at_time(0.001, start + 0.9)

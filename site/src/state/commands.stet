@@ -6,19 +6,19 @@ import ./host
 import ./playback
 import ./sharing
 
-pub table Command | label: Str               | keys: Str {
-  pass            | "Pass the salt, or skip" | "p"
-  left            | "Turn left 1°"           | "left"
-  right           | "Turn right 1°"          | "right"
-  small_left      | "Turn left 0.1°"         | "shift+left"
-  small_right     | "Turn right 0.1°"        | "shift+right"
-  cancel          | "Put a drag back"        | "escape"
-  undo            | "Undo"                   | "mod+z"
-  redo            | "Redo"                   | "mod+shift+z"
-  share | "Copy a link to this table" | "l"
-  save | "Save the string drawing" | "s"
-  sound | "Sound" | "m"
-  help            | "How to play"            | "?"
+pub table Command | label: Str                  | keys: Str {
+  pass            | "Pass the salt, or skip"    | "p"
+  left            | "Turn left 1°"              | "left"
+  right           | "Turn right 1°"             | "right"
+  small_left      | "Turn left 0.1°"            | "shift+left"
+  small_right     | "Turn right 0.1°"           | "shift+right"
+  cancel          | "Put a drag back"           | "escape"
+  undo            | "Undo"                      | "mod+z"
+  redo            | "Redo"                      | "mod+shift+z"
+  share           | "Copy a link to this table" | "l"
+  save            | "Save the string drawing"   | "s"
+  sound           | "Sound"                     | "m"
+  help            | "How to play"               | "?"
 }
 
 pub var is_help_open = false

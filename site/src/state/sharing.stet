@@ -22,8 +22,8 @@ pub fn save_drawing() {
   Files.download(File([keepsake.svg(host.laid, playback.trail)], "pass-the-salt.svg"))
 }
 
-// This is an ordinary change, so Undo brings back the table that it replaces. The link is then taken
-// out of the address, or a reload would throw away whatever has been done since.
+// This is an ordinary change, so Undo brings back the table that it replaces. The link is then
+// taken out of the address, or a reload would throw away whatever has been done since.
 pub fn open_link() {
   text = router.query("table") else return
   router.replace("/")

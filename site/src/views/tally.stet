@@ -2,6 +2,7 @@
 import ../rules/guests { Guest }
 import ../state/host
 import ../state/playback
+import ./words
 
 pub view Tally() {
   // The scale has room for ten, so that the first few visits don't fill it.
@@ -23,6 +24,12 @@ pub view Tally() {
         </li>
       }
     </ul>
-    <small>"It's fair when everyone has a visit, and nobody has two more than anyone else."</small>
+    <small>
+      if playback.stage == :finished {
+        {words.pattern(host.laid.twin_parts_at(host.outcome.shot))}
+      } else {
+        "It's fair when everyone has a visit, and the counts differ by at most one."
+      }
+    </small>
   </section>
 }

@@ -27,6 +27,15 @@ pub fn forecast(verdict: Verdict, guests: Int, asks_butler: Bool) -> Text {
   }
 }
 
+pub fn pattern(twin_parts_at: Int?) -> Text {
+  match twin_parts_at {
+    none =>
+      "A steady pattern. Aimed 0.001° to the right, the salt would have drawn much the same one."
+    some(bounce) =>
+      "A scatter. Aimed 0.001° to the right, the salt would have strayed by bounce {bounce}."
+  }
+}
+
 pub table reason(fault: Fault) -> Str {
   :crosses_itself => "The rim would cross itself."
   :kinked         => "The rim can't bend that sharply."
