@@ -10,6 +10,7 @@
   --good: #9be29a;
   --bad: #ff9c8a;
   --font-heading: "Iowan Old Style", "Palatino Linotype", Palatino, Georgia, serif;
+  --detail: 1;
   --radius: 10px;
   background: var(--floor);
 }
@@ -27,18 +28,27 @@ body { min-height: 100dvh; background: radial-gradient(ellipse at 38% 45%, #3a25
   background: none;
 }
 
-.page > header { grid-area: header; display: flex; flex-wrap: wrap; align-items: baseline; gap: 0 1rem; }
-.page > header p { color: var(--muted-foreground); }
-h1 { font-size: 1.9rem; font-style: italic; font-weight: 500; color: var(--cream); }
+.page > header {
+  grid-area: header;
+  display: grid;
+  grid-template: "title hint tools" / auto 1fr auto;
+  gap: 0 1rem;
+  align-items: center;
+}
 
-.toolbar { display: flex; align-self: center; margin-inline-start: auto; }
+.page > header p { grid-area: hint; margin: 0; color: var(--muted-foreground); }
+h1 { grid-area: title; margin: 0; font-size: 1.9rem; font-style: italic; font-weight: 500; color: var(--cream); }
 
-main { grid-area: main; align-self: center; }
+.toolbar { grid-area: tools; display: flex; }
+
+/* This stays at the top, so that the table doesn't shift under a drag when the words below it wrap. */
+main { grid-area: main; align-self: start; }
 
 /* The picture is as large as it can be while the button below it stays on the screen. */
 .stage { width: min(100%, max(30rem, (100dvh - 10rem) * 1160 / 860)); margin: auto; }
 
-aside { grid-area: aside; display: grid; gap: 0.75rem; align-content: center; }
+/* The panels hang from the top, so that a slider stays under the pointer as the list below it grows. */
+aside { grid-area: aside; display: grid; gap: 0.75rem; align-content: start; }
 
 aside section {
   display: grid;
@@ -52,7 +62,12 @@ aside section {
 .switches { display: flex; flex-wrap: wrap; justify-content: space-between; gap: 0.5rem; }
 
 h2 { font-family: var(--font-heading); }
-aside h2 { font-size: 1.2rem; font-weight: 500; color: var(--cream); }
+aside h2 { margin: 0; font-size: 1.2rem; font-weight: 500; color: var(--cream); }
+
+@media (max-width: 80rem) {
+  .page > header { grid-template: "title tools" "hint hint" / 1fr auto; }
+  .stage { width: min(100%, max(30rem, (100dvh - 11.5rem) * 1160 / 860)); }
+}
 
 @media (max-width: 60rem) {
   .page {
@@ -62,4 +77,14 @@ aside h2 { font-size: 1.2rem; font-weight: 500; color: var(--cream); }
   }
 
   aside { align-content: start; width: min(100%, 46rem); margin-inline: auto; }
+}
+
+/* On a phone the picture runs to the screen's edges, and its finer parts are drawn larger. */
+@media (max-width: 36rem) {
+  :root { --detail: 1.6; }
+  h1 { font-size: min(1.5rem, 6.4vw); white-space: nowrap; }
+  .page > header { gap: 0; }
+  .page > header p { min-height: 2.6rem; }
+  .toolbar button { width: min(2.2rem, 8.6vw); min-width: 0; padding: 0; }
+  .stage { width: auto; margin-inline: -0.75rem; }
 }

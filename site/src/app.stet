@@ -1,6 +1,7 @@
 import widgets/toasts
 import widgets/tooltips
 import ./state/commands
+import ./state/host
 import ./state/sharing
 import ./views/advice { Advice, ButlerSwitch }
 import ./views/announcer { Announcer }
@@ -11,13 +12,23 @@ import ./views/room { Room }
 import ./views/tally { Tally }
 import ./views/toolbar { Toolbar }
 
+live instructions = [
+  (host.may_bend, "Pull the brass handles."),
+  (host.may_move_salt, "Drag the salt."),
+  (host.may_aim, "Press the cloth to aim."),
+  (true, "Favor nobody."),
+]
+  .filter(((applies, _)) => applies)
+  .map(((_, sentence)) => sentence)
+  .join(" ")
+
 task arrive { sharing.open_link() }
 
 view Page() {
   <div class="page dark" on.keydown={commands.hear(event)}>
     <header>
       <h1>"Pass the Salt"</h1>
-      <p>"Pull the brass handles. Press the cloth to aim. Favor nobody."</p>
+      <p>{@instructions}</p>
       <Toolbar/>
     </header>
     <main>

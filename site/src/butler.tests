@@ -35,7 +35,7 @@ test "for two guests at a round table, the fair aims are those near either of th
   pass_and_skip(tab)
   expect counts(tab) == [48, 47]
   expect news(tab) == ["Dinner is fair!", "Every guest had 47 or 48 visits."]
-  expect tab.count(css(".guest.pleased")) == 2
+  expect tab.count(css(".guest.delighted")) == 2
 }
 
 test "advice about an earlier table is never shown" {

@@ -30,6 +30,7 @@ pub fn is_available(command: Command) -> Bool {
   match command {
     :undo => host.history.can_undo()
     :redo => host.history.can_redo()
+    :cancel => hand.held is not none
     :save => playback.stage == :finished
     else => true
   }

@@ -11,7 +11,7 @@
   background: var(--panel);
 }
 
-h2 { font-size: 1.3rem; font-weight: 500; color: var(--cream); }
+h2 { margin: 0 0 0.1rem; font-size: 1.3rem; font-weight: 500; color: var(--cream); }
 h2[data-tone="good"] { color: var(--good); }
 h2[data-tone="bad"] { color: var(--bad); }
 .news { flex: 1; }
@@ -23,6 +23,7 @@ button { flex: none; min-height: 2.9rem; font-size: 1rem; font-weight: 600; }
 
 /* The room for the words is fixed, so that the button doesn't move as they change. */
 @media (max-width: 36rem) {
-  .announcer { flex-direction: column-reverse; align-items: stretch; padding: 0.75rem; }
-  .news { min-height: 4.4rem; text-align: center; }
+  .announcer { flex-direction: column; align-items: stretch; padding: 0.75rem; }
+  .news { order: 2; min-height: 4.4rem; text-align: center; }
+  .next { order: 1; }
 }

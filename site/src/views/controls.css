@@ -1,4 +1,4 @@
-.shapes { display: grid; grid-template-columns: repeat(6, 1fr); gap: 2px; margin-inline: -0.4rem; }
+.shapes { display: grid; grid-template-columns: repeat(6, minmax(0, 1fr)); gap: 2px; margin-inline: -0.4rem; }
 
 .shapes button {
   display: grid;
@@ -13,7 +13,7 @@
 .shapes button:hover { background: #ffffff10; }
 .shapes button[aria-pressed="true"] { background: #e9b44c26; color: var(--cream); }
 
-.thumbnail { width: 2.6rem; height: auto; }
+.thumbnail { width: min(2.6rem, 100%); height: auto; }
 .thumbnail path { fill: #134443; stroke: #c98a4f; stroke-width: 44; }
 
 .slider { display: grid; grid-template-columns: 4rem 1fr 1.8rem; gap: 0.5rem; align-items: center; font-weight: 400; }

@@ -8,11 +8,12 @@ import ./drawing
 pub table Mood | mouth: Str {
   waiting      | "M -5 11 q 5 2 10 0"
   pleased      | "M -8 9 q 8 10 16 0"
+  delighted    | "M -9 8 q 9 13 18 0 z"
   put_out      | "M -6 14 q 6 -7 12 0"
 }
 
 table hair_path(haircut: Haircut) -> Str {
-  :bun     => "M -24 0 a 24 24 0 0 1 48 0 q -16 -3 -24 -15 q -8 12 -24 15 M -9 -29 a 9 9 0 1 1 0 0.1"
+  :bun     => "M -24 0 a 24 24 0 0 1 48 0 q -16 -3 -24 -15 q -8 12 -24 15 M -8 -28 a 8 8 0 1 1 0 0.1"
   :fringe  => "M -24 0 a 24 24 0 0 1 48 0 l -5 -10 q -19 -4 -38 0 z"
   :curls   => "M -22 4 a 9 9 0 0 1 -1 -17 a 11 11 0 0 1 13 -12 a 13 13 0 0 1 20 0 a 11 11 0 0 1 13 12 a 9 9 0 0 1 -1 17 q -2 -17 -22 -17 q -20 0 -22 17"
   :parting => "M -24 2 a 24 26 0 0 1 48 0 q -5 -7 -11 -16 q -14 10 -33 7 z"
@@ -25,7 +26,7 @@ pub view Diner(seat: Int, place: Place, watching: Vector, mood: Mood, visits: In
   live facing = F64(angle.of(place.inward())) / F64(angle.degree)
 
   // The name goes behind the guest, and needs more room at the table's ends, where it's side on.
-  live name_at = place.inward() * -(47.0 + 14.0 * place.along.y.abs())
+  live name_at = place.inward() * -(49.0 + 13.0 * place.along.y.abs())
 
   <g class="guest {mood.name}" transform={drawing.move_to(@head)} style.color={@guest.color}>
     <g transform="rotate({@facing.to_fixed(1)})">
@@ -49,7 +50,7 @@ pub view Diner(seat: Int, place: Place, watching: Vector, mood: Mood, visits: In
 view Face(guest: Guest, gaze: Vector, mood: Mood) {
   <g class="face">
     <circle r="23" fill={guest.skin}/>
-    <path d={hair_path(guest.haircut)} fill={guest.hair}/>
+    <path class="hair" d={hair_path(guest.haircut)} fill={guest.hair}/>
     <g class="eyes" transform={drawing.move_to(gaze)}>
       <circle cx="-8" cy="1" r="2.8"/>
       <circle cx="8" cy="1" r="2.8"/>

@@ -23,11 +23,18 @@ pub view Help() {
           <b>"Dinner is fair"</b>
           " when every guest has a visit, and the counts differ by at most one."
         </li>
+        <li>
+          <b>"Stuck?"</b>
+          " Ask the butler, and he marks the fair aims in green. Mirror your pulls to keep an ellipse an ellipse."
+        </li>
       </ul>
-      <p class="muted">
-        "Tab to a handle or the saltcellar, and the arrow keys move it. Elsewhere:"
-      </p>
-      <shortcuts.Sheet commands={commands.all}/>
+      <details>
+        <summary>"Keyboard"</summary>
+        <p class="muted">
+          "The arrow keys move a handle or the saltcellar while it has the focus. Otherwise:"
+        </p>
+        <shortcuts.Sheet commands={commands.all}/>
+      </details>
       <button class="primary" on.click={commands.close_help()}>"Back to the table"</button>
     </div>
   </dialog.Dialog>

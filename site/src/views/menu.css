@@ -1,6 +1,6 @@
-.choices { display: grid; gap: 0.45rem; align-content: start; min-height: 10.4rem; margin: 0; padding: 0; }
+.choices { display: grid; gap: 0.45rem; align-content: start; min-height: 10rem; margin: 0; padding: 0; }
 
-.dinners { display: grid; grid-template-columns: repeat(6, 1fr); gap: 2px; margin-inline: -0.4rem; }
+.dinners { display: grid; grid-template-columns: repeat(6, minmax(0, 1fr)); gap: 2px; margin-inline: -0.4rem; }
 .dinners button { display: grid; place-items: center; padding: 0.5rem 0; border-radius: 8px; }
 .dinners button > :global(*) { grid-area: 1 / 1; }
 .dinners button:hover { background: #ffffff10; }

@@ -5,6 +5,7 @@
 .piece:hover .halo, .piece.held .halo { fill-opacity: 0.25; }
 .piece:focus-visible .halo { stroke: #fff; stroke-width: 3; }
 
+.brass, .gleam, .salt > * { scale: var(--detail); }
 .brass { fill: #f0bf55; stroke: #6b4210; stroke-width: 2.5; }
 .gleam { fill: #fff2c4; }
 

@@ -1,5 +1,5 @@
 /* Only the width is set, so that the drawing fills the element and pointer positions scale exactly. */
-.room { display: block; width: 100%; overflow: visible; user-select: none; touch-action: none; }
+.room { display: block; width: 100%; user-select: none; touch-action: none; }
 
 .shadow { fill: #0006; stroke: #0006; transform: translateY(9px); }
 .wood { fill: none; stroke: #96592f; }
@@ -12,9 +12,9 @@
 .reach { transition: fill-opacity 500ms; }
 .lit .reach { fill-opacity: 0.45; transition: none; }
 
-.string line { stroke-width: 1.7; stroke-opacity: 0.9; stroke-linecap: round; }
+.string line { stroke-width: calc(1.7px * var(--detail)); stroke-opacity: 0.9; stroke-linecap: round; }
 .string circle { fill: #fff3d6; }
-.chalk { fill: none; stroke: #dff3ec; stroke-opacity: 0.3; stroke-width: 1.2; stroke-linejoin: round; }
+.chalk { fill: none; stroke: #dff3ec; stroke-opacity: 0.4; stroke-width: calc(1.2px * var(--detail)); stroke-linejoin: round; }
 
 .refused { pointer-events: none; }
 .outline { fill: none; stroke: var(--bad); stroke-width: 4; stroke-dasharray: 10 8; }

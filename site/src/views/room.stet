@@ -58,6 +58,7 @@ fn point_of(event: PointerEvent) -> Vector {
 
 fn mood_of(seat: Int) -> Mood {
   if playback.stage != :finished { return :waiting }
+  if host.outcome.verdict == :fair { return :delighted }
   if fairness.is_slighted(playback.counts, seat) { :put_out } else { :pleased }
 }
 
