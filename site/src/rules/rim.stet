@@ -28,9 +28,12 @@ pub data Refusal { fault: Fault, at: Vector }
 // length.
 pub type Rim { pub readonly curves: List<Curve>, marks: List<Vector>, distances: List<F64> }
   claim outline.never_meets_itself(@marks.map(Point.near))
+  claim @marks.size == @curves.size * marks_per_curve
+  claim every i, mark in @marks { identical(mark, place_on(@curves, F64(i)).at) }
 
 pub fn Rim.along(take curves: List<Curve>) -> Rim {
   require not curves.is_empty()
+  claim if succeeds { identical(result.curves, curves) }
 
   marks = List.filled_by(curves.size * marks_per_curve, i => place_on(curves, F64(i)).at)
   distances = distances_round(marks)

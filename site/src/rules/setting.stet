@@ -42,7 +42,10 @@ pub type Outcome { pub readonly shot: Shot, visits: List<List<F64>>, pub readonl
   }
 
 pub fn Setting.pass_salt(self, aim: Aim) -> Outcome {
-  claim result.counts().size == @plan.guests
+  claim result.visits.size == @plan.guests
+  claim every seat, visits in result.visits {
+    visits.size == @reach_of(seat).visits(result.shot).size
+  }
 
   shot = Shot.across(@rim, @salt, aim * angle.degree / 10, @plan.bounces)
   visits = List.filled_by(@seats.size, seat => @reach_of(seat).visits(shot))

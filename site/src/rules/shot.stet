@@ -28,6 +28,15 @@ pub fn Shot.across(table_rim: Rim, start: Vector, aim: Angle, bounces: Size) -> 
     identical(table_rim.first_hit(leg.from, leg.heading), some(leg.hit))
   }
 
+  // It only stops early if there's no rim ahead of it.
+  claim if result.legs.size < bounces {
+    match result.legs.last() {
+      some(last) =>
+        table_rim.first_hit(last.hit.at, angle.rebound(last.heading, last.hit.rim)) is none
+      none => table_rim.first_hit(start, aim) is none
+    }
+  }
+
   var legs = List<Leg>(), from = start, heading = aim
   for _ in 0..bounces {
     // A closed rim is always hit. If rounding ever hid it, stopping is better than leaving the
