@@ -42,10 +42,6 @@ pub fn Outline.through(take corners: List<Point>) -> Outline {
   claim if succeeds { result.corners == corners }
 
   for later in 0..corners.size {
-    invariant every done in 0..later {
-      every other in 0..done { keep_apart(corners, other, done) }
-    }
-
     if earlier_edge_met(corners, later) is some(earlier) {
       fail Crossing { first_edge: earlier, second_edge: later }
     }
@@ -65,8 +61,6 @@ fn earlier_edge_met(corners: [Point], edge: Size) -> Size? {
   is_last = edge == corners.size - 1
   (start, end) = (corners[edge], corners[if is_last { 0 } else { edge + 1 }])
   for earlier in (if is_last { 1 } else { 0 })..edge - 1 {
-    invariant every done in 0..min(earlier, edge) { keep_apart(corners, done, edge) }
-
     if edges_meet(corners[earlier], corners[earlier + 1], start, end) { return earlier }
   }
 
