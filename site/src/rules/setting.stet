@@ -43,6 +43,7 @@ pub type Outcome { pub readonly shot: Shot, visits: List<List<F64>>, pub readonl
 
 pub fn Setting.pass_salt(self, aim: Aim) -> Outcome {
   claim result.visits.size == @plan.guests
+  claim result.verdict == fairness.judge(result.counts())
   claim every seat, visits in result.visits {
     visits.size == @reach_of(seat).visits(result.shot).size
   }
