@@ -40,8 +40,6 @@ pub fn Spot.vector(self) -> Vector { Vector { x: F64(@x), y: F64(@y) } }
 
 pub fn Plan.knots(self) -> List<Knot> { shape.knots(@shape, @pulls.map(pull => pull.vector())) }
 
-pub fn Plan.is_bent(self) -> Bool { @pulls.any(pull => pull != Spot {}) }
-
 pub fn Plan.reshaped(self, shape: Shape) -> Plan {
   Plan { ..self, shape, pulls: [Spot {}; handle_count] }
 }

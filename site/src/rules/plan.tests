@@ -5,7 +5,7 @@ fn pulls_of(plan: Plan) -> List<(Int, Int)> { plan.pulls.map(pull => (pull.x, pu
 test "pulls add up, and a new shape starts without them" {
   bent = plain.pulled(2, Vector { x: 30.0 }, false).pulled(2, Vector { x: 5.0, y: -4.0 }, false)
   expect pulls_of(bent) == [(0, 0), (0, 0), (35, -4), (0, 0), (0, 0), (0, 0), (0, 0), (0, 0)]
-  expect bent.is_bent() and not bent.reshaped(:egg).is_bent()
+  expect bent.reshaped(:egg) == Plan { ..plain, shape: :egg }
 }
 
 test "a mirrored pull moves two large handles, or all four small ones" {

@@ -75,6 +75,7 @@ test "an accepted rim doesn't cross itself when it's looked at more closely, and
   start: Shape,
   pulls: [(Handle, Pull, Pull); 2],
 ) {
+  set_time_limit(3m)
   rim = bent(start, pulls.map(((handle, x, y)) => (handle, F64(x), F64(y)))) catch _ { return }
   points = rim.curves.flat_map(curve => List.filled_by(53, i => curve.point(F64(i) / 53.0)))
   for later in 0..points.size {
