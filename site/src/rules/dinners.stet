@@ -15,7 +15,7 @@ pub Dinner is Json
 
 pub table story(dinner: Dinner) -> Str {
   :supper  => "A round table always draws a star. Aim for one that treats all five alike."
-  :corners => "This shot is trapped in a loop that misses every corner. Aim it somewhere better."
+  :corners => "The opening shot is trapped in a loop that misses every corner. Find a better aim."
   :long    => "From the middle of an ellipse, hardly any aim is fair. Move the salt first."
   :egg     => "The saltcellar is glued down, and so is its aim. Bend the egg instead."
   :stadium => "A stadium scatters the salt, so very few aims are fair. The butler knows which."

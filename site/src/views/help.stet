@@ -25,7 +25,7 @@ pub view Help() {
         </li>
         <li>
           <b>"Stuck?"</b>
-          " Ask the butler, and he marks the fair aims in green. Mirror your pulls to keep an ellipse an ellipse."
+          " Ask the butler, and he marks the fair aims in green. Mirror your pulls to stretch the round table into an ellipse."
         </li>
       </ul>
       <details>
@@ -35,7 +35,9 @@ pub view Help() {
         </p>
         <shortcuts.Sheet commands={commands.all}/>
       </details>
-      <button class="primary" on.click={commands.close_help()}>"Back to the table"</button>
+      <button class="primary" autofocus on.click={commands.close_help()}>
+        "Back to the table"
+      </button>
     </div>
   </dialog.Dialog>
 }
