@@ -1,10 +1,9 @@
 import ./angle { degree }
-import ./curve { Curve }
-import ./shape { Handle, Shape }
+import ./samples
+import ./shape { Shape }
+import ./tracing { Tracing }
 
-fn rim_of(start: Shape) -> Rim {
-  Rim.along(shape.curves_through(shape.knots(start, List.filled(shape.handle_count, Vector {}))))
-}
+fn rim_of(start: Shape) -> Rim { samples.rim_of(samples.unbent(start)) }
 
 test "on the round table, a shot from halfway out draws a triangle" {
   shot = Shot.across(rim_of(:round), Vector { y: -145.0 }, 90 * degree, 4)
@@ -46,58 +45,35 @@ test "the trail ends wherever the salt has got to" {
 
 type Pull = Int where -150 <= it <= 150
 
-// This finds the rim's direction from its points alone, so it shares nothing with `first_hit`.
-fn direction_near(table_rim: Rim, point: Vector) -> Vector {
-  curve = table_rim.curves.min_by(
-    each => each.point(nearest_t(each, point)).distance_to(point).ordered_bits()
-  ) else panic("a rim has curves")
-  t = nearest_t(curve, point)
-  expect curve.point(t).distance_to(point) < 0.001
-  (curve.point(t + 1e-6) - curve.point(t - 1e-6)).with_length(1.0)
-}
+// Checks every leg and every bounce against the model.
+fn expect_sound(traced: Tracing, shot: Shot, bounces: Size) {
+  expect shot.legs.size == bounces
+  expect traced.encloses(shot.start)
+  for i, leg in shot.legs {
+    position = traced.position_nearest(leg.hit.at)
+    expect traced.point(position).distance_to(leg.hit.at) < 1e-6
+    expect not traced.cuts(leg.from, leg.hit.at)
 
-fn nearest_t(piece: Curve, point: Vector) -> F64 {
-  var best = 0.5, spacing = 0.025
-  for _ in 0..8 {
-    tries = List.filled_by(41, i => (best + F64(i - 20) * spacing).clamp(0.0, 1.0))
-    best = tries.min_by(t => piece.point(t).distance_to(point).ordered_bits()) else best
-    spacing /= 10.0
+    // The line that's drawn has the heading that the claims are about.
+    arriving = (leg.hit.at - leg.from).with_length(1.0)
+    expect arriving.distance_to(angle.step(leg.heading)) < 1e-6
+
+    next = shot.legs.get(i + 1) else break
+    (along, leaving) = (traced.direction(position), (next.hit.at - next.from).with_length(1.0))
+    expect leaving.dot(along).is_near(arriving.dot(along), 1e-5)
+    expect leaving.cross(along).is_near(-arriving.cross(along), 1e-5)
+    expect along.cross(leaving) > 0.0
   }
-
-  best
-}
-
-fn touches(table_rim: Rim, point: Vector) -> Bool {
-  table_rim.curves.any(piece => piece.point(nearest_t(piece, point)).distance_to(point) < 1.0)
 }
 
 test "on any table, the salt makes every bounce, stays on the table, and leaves as it arrived" (
   start: Shape,
-  handle: Handle,
-  pull: (Pull, Pull),
+  seed: Int,
   spot: (Pull, Pull),
   aim: Angle,
 ) {
-  var pulls = List.filled(shape.handle_count, Vector {})
-  pulls[handle] = Vector { x: F64(pull.0), y: F64(pull.1) }
-  table_rim = Rim.along(shape.curves_through(shape.knots(start, pulls))) catch _ { return }
+  set_time_limit(3m)
+  table_rim = samples.rim_of(samples.bent(start, seed))
   salt = table_rim.free_spot_near(Vector { x: F64(spot.0), y: F64(spot.1) } * 3.0)
-  legs = Shot.across(table_rim, salt, aim, 96).legs
-  expect legs.size == 96
-
-  // The marks cut the rim's corners, so a point that's very near it may fall on either side.
-  for leg in legs[..12] {
-    for tenth in 1..10 {
-      point = leg.from.toward(leg.hit.at, F64(tenth) / 10.0)
-      expect table_rim.surrounds(point, 0.0) or touches(table_rim, point)
-    }
-  }
-
-  for i in 0..3 {
-    along = direction_near(table_rim, legs[i].hit.at)
-    arriving = (legs[i].hit.at - legs[i].from).with_length(1.0)
-    leaving = (legs[i + 1].hit.at - legs[i + 1].from).with_length(1.0)
-    expect leaving.dot(along).is_near(arriving.dot(along), 1e-4)
-    expect leaving.cross(along).is_near(-arriving.cross(along), 1e-4)
-  }
+  expect_sound(Tracing.of(table_rim.curves), Shot.across(table_rim, salt, aim, 96), 96)
 }
