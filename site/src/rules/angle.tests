@@ -16,3 +16,9 @@ test "a rebound keeps the speed along the rim, and reverses the speed into it" (
   expect (after.dot(step(rim)) - before.dot(step(rim))).abs() < 1e-12
   expect (after.cross(step(rim)) + before.cross(step(rim))).abs() < 1e-12
 }
+
+test "a rim that's parallel to the salt, or just past it, is tilted to face it" {
+  expect rim_as_met(90 * degree, 90 * degree + each(-1, 0, 1)) == 90 * degree + 100
+  expect rim_as_met(90 * degree, 270 * degree + each(-1, 0, 1)) == 270 * degree - 100
+  expect rim_as_met(0, full_turn - 1) == 100
+}

@@ -58,6 +58,8 @@ pub fn Rim.place_at(self, distance: F64) -> Place {
 
 // Where something that sets off from a point on the table first meets the rim.
 pub fn Rim.first_hit(self, origin: Vector, direction: Angle) -> Hit? {
+  claim if result is some(hit) { angle.heads_out(direction, hit.rim) }
+
   heading = angle.step(direction)
   var hit: Hit? = none, nearest = F64.infinity()
   for curve in @curves {
@@ -68,7 +70,7 @@ pub fn Rim.first_hit(self, origin: Vector, direction: Angle) -> Hit? {
       // Rounding can put a hit that's right here a hair behind us.
       if -1e-6 < ahead < nearest {
         nearest = ahead
-        hit = Hit { at, rim: angle.of(curve.tangent(t)) }
+        hit = Hit { at, rim: angle.rim_as_met(direction, angle.of(curve.tangent(t))) }
       }
     }
   }

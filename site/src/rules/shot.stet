@@ -11,6 +11,8 @@ pub fn Leg.length(self) -> F64 { @from.distance_to(@hit.at) }
 pub type Shot { pub readonly start: Vector, pub readonly legs: List<Leg> }
   claim if not @legs.is_empty() { identical(@legs[0].from, @start) }
   claim every i in 1..@legs.size { follows(@legs[i - 1], @legs[i]) }
+  // No bounce sends the salt on through the wood, or along it.
+  claim every i in 1..@legs.size { angle.heads_in(@legs[i].heading, @legs[i - 1].hit.rim) }
 
 // The salt leaves the rim from the point where it arrived, and at the angle at which it arrived.
 spec fn follows(before: Leg, after: Leg) -> Bool {

@@ -77,3 +77,57 @@ test "on any table, the salt makes every bounce, stays on the table, and leaves 
   salt = table_rim.free_spot_near(Vector { x: F64(spot.0), y: F64(spot.1) } * 3.0)
   expect_sound(Tracing.of(table_rim.curves), Shot.across(table_rim, salt, aim, 96), 96)
 }
+
+// The top of the peanut's waist is at (0, -150), so each of these is exactly a tangent to it.
+test "salt that just touches a dent goes on, and doesn't stick to it" {
+  peanut = rim_of(:peanut)
+  shot = Shot.across(peanut, Vector { x: F64(each(-90..-65)), y: -150.0 }, 90 * degree, 12)
+  expect_sound(Tracing.of(peanut.curves), shot, 12)
+  expect shot.legs[..2].any(leg => leg.hit.at.distance_to(Vector { x: 360.37, y: -150.0 }) < 0.01)
+}
+
+// The dent ends at (170, -190), running level. The rim then curves in across the salt's way.
+test "salt that just touches the place where a dent becomes a bulge doesn't get out" {
+  table_rim = samples.rim_of(samples.unbent(:stadium).pulled(1, Vector { y: 40.0 }, false))
+  shot = Shot.across(table_rim, Vector { x: F64(10 * each(-20..0)), y: -190.0 }, 90 * degree, 96)
+  expect_sound(Tracing.of(table_rim.curves), shot, 96)
+}
+
+// The places where the rim curves away from the table, for some way to either side.
+fn dents(traced: Tracing) -> List<F64> {
+  List.filled_by(traced.points.size, i => F64(i)).filter(position => {
+    (tip, along) = (traced.point(position), traced.direction(position))
+    [-20.0, -10.0, -3.0, -1.0, 1.0, 3.0, 10.0, 20.0].all(
+      away => along.cross(traced.point(position + away) - tip) < -5e-4 * away * away
+    )
+  })
+}
+
+test "a leg that clips a dent bounces off it, however slightly, and one that misses it goes by" (
+  start: Shape,
+  seed: Int,
+  choice: u16,
+  is_clockwise: Bool,
+) {
+  set_time_limit(3m)
+  table_rim = samples.rim_of(samples.bent(start, seed))
+  traced = Tracing.of(table_rim.curves)
+  places = dents(traced)
+  if places.is_empty() { return }
+
+  position = places[Int(choice) % places.size]
+  (tip, along) = (traced.point(position), traced.direction(position))
+  way = if is_clockwise { 1.0 } else { -1.0 }
+  aim = angle.of(along * way)
+  run_up = (tip - traced.point(position - 20.0 * way)).dot(angle.step(aim))
+  for depth in [0.1, 1e-3, 1e-6, 1e-9, 1e-13, 0.0, -1e-13, -1e-9, -1e-3] {
+    salt = tip - angle.step(aim) * run_up - along.turned_right() * depth
+    shot = Shot.across(table_rim, salt, aim, 4)
+    expect_sound(traced, shot, 4)
+
+    // Within rounding of the tip it may do either, but it never bounces there twice.
+    if depth > 1e-10 { expect shot.legs[0].length() < run_up }
+    if depth < -1e-10 { expect shot.legs[0].length() > run_up + 1.0 }
+    expect shot.legs[1].length() > 1.0
+  }
+}

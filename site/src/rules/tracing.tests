@@ -24,7 +24,7 @@ fn point_on(curves: [Curve], position: F64) -> Vector {
 
 // A step of length one along the rim, clockwise.
 pub fn Tracing.direction(self, position: F64) -> Vector {
-  (@point(position + 1e-4) - @point(position - 1e-4)).with_length(1.0)
+  (@point(position + 1e-5) - @point(position - 1e-5)).with_length(1.0)
 }
 
 pub fn Tracing.position_nearest(self, target: Vector) -> F64 {
