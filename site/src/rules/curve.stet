@@ -32,6 +32,25 @@ pub fn Curve.exits(self, origin: Vector, heading: Vector) -> List<F64> {
   @blend(p => heading.cross(p - origin)).rising_roots()
 }
 
+// Whether a stretch of the curve keeps heading within 45° of the line between its ends, so that it
+// has no room for a loop. The stretch is a Bézier curve too, and never turns further than the lines
+// through its own control points do.
+pub fn Curve.runs_onward(self, from: F64, to: F64) -> Bool {
+  (start, end) = (@point(from), @point(to))
+  (start_control, end_control) = (@control_toward(from, to), @control_toward(to, from))
+  chord = end - start
+  [start_control - start, end_control - start_control, end - end_control].all(
+    line => line.cross(chord).abs() < line.dot(chord)
+  )
+}
+
+// The control point beside t, of the stretch between t and `other`.
+fn Curve.control_toward(self, t: F64, other: F64) -> Vector {
+  reach = (other - t) / 3.0
+  weighted = Vector { x: @blend(p => p.x).ahead(t, reach), y: @blend(p => p.y).ahead(t, reach) }
+  weighted / @blend(_ => 1.0).ahead(t, reach)
+}
+
 // Some measure of the four points, mixed by their weights.
 fn Curve.blend(self, measure: fn(Vector) -> F64) -> Cubic {
   Cubic {
@@ -55,6 +74,9 @@ fn Cubic.slope(self, t: F64) -> F64 {
   u = 1.0 - t
   3.0 * (u * u * (@b - @a) + 2.0 * u * t * (@c - @b) + t * t * (@d - @c))
 }
+
+// Where it would get to from t, if its slope didn't change.
+fn Cubic.ahead(self, t: F64, reach: F64) -> F64 { @at(t) + @slope(t) * reach }
 
 // Where it goes from negative to positive, between 0 and 1.
 fn Cubic.rising_roots(self) -> List<F64> {

@@ -44,3 +44,36 @@ test "the rising roots are those that small steps find" (a: i8, b: i8, c: i8, d:
   expect roots.size == stepped.size
   for i, root in roots { expect (root - stepped[i]).abs() < 0.00051 }
 }
+
+test "a stretch runs onward unless it turns back, or aside by 45°, at an end or in the middle" {
+  line = Curve {
+    start: Vector {},
+    start_control: Vector { x: 10.0 },
+    end_control: Vector { x: 20.0 },
+    end: Vector { x: 30.0 },
+  }
+
+  expect Curve { ..line, start_control: Vector { x: 10.0, y: 9.0 } }.runs_onward(0.0, 1.0)
+  expect not Curve { ..line, start_control: Vector { x: 5.0, y: 6.0 } }.runs_onward(0.0, 1.0)
+  expect not Curve { ..line, end_control: Vector { x: 30.1 } }.runs_onward(0.9, 1.0)
+  expect Curve { ..line, end_control: Vector { x: 30.1 } }.runs_onward(0.8, 0.9)
+  expect not Curve { ..line, start_control: Vector { x: 60.0 } }.runs_onward(0.0, 1.0)
+}
+
+test "a weighted curve's control points are those of the whole stretch" {
+  heavy = Curve { ..wave, weight: 0.8 }
+  expect heavy.control_toward(0.0, 1.0).distance_to(wave.start_control) < 1e-9
+  expect heavy.control_toward(1.0, 0.0).distance_to(wave.end_control) < 1e-9
+}
+
+test "a stretch's control points make the very same curve" (from: u8, to: u8, fraction: u8) {
+  (first, last, t) = (F64(from) / 255.0, F64(to) / 255.0, F64(fraction) / 255.0)
+  stretch = Curve {
+    start: wave.point(first),
+    start_control: wave.control_toward(first, last),
+    end_control: wave.control_toward(last, first),
+    end: wave.point(last),
+  }
+
+  expect stretch.point(t).distance_to(wave.point(first + (last - first) * t)) < 1e-9
+}

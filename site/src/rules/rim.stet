@@ -39,6 +39,7 @@ pub fn Rim.along(take curves: List<Curve>) -> Rim {
   distances = distances_round(marks)
   refuse_crossing(marks)
   refuse_kink(marks)
+  refuse_hidden_loop(curves)
   refuse_pinch(marks, distances)
   refuse_inside_out(marks)
   refuse_too_large(marks)
@@ -136,7 +137,6 @@ fn refuse_crossing(marks: [Vector]) {
   }
 }
 
-// This also refuses a loop that's so small that it fits between two marks.
 fn refuse_kink(marks: [Vector]) {
   for i, mark in marks {
     bend = after(marks, i)
@@ -144,6 +144,16 @@ fn refuse_kink(marks: [Vector]) {
     turn = into.cross(out_of).atan2(into.dot(out_of)).abs()
     if turn * tightest_radius >= (into.length() + out_of.length()) / 2.0 {
       fail Refusal { fault: :kinked, at: bend }
+    }
+  }
+}
+
+// A loop can be so small that it fits between two marks, and leaves them in a smooth row.
+fn refuse_hidden_loop(curves: [Curve]) {
+  for curve in curves {
+    for i in 0..marks_per_curve {
+      (from, to) = (F64(i) / F64(marks_per_curve), F64(i + 1) / F64(marks_per_curve))
+      if not curve.runs_onward(from, to) { fail Refusal { fault: :kinked, at: curve.point(from) } }
     }
   }
 }

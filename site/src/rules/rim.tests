@@ -64,6 +64,29 @@ test "the salt stays where it's put, unless that's off the table or against the 
     < 0.01
 }
 
+// In each of these a handle's arm has shrunk to almost nothing and points backward, so the rim ties
+// a loop, or folds back on itself, in less than a tenth of a unit.
+const hidden_loops: List<(Shape, [(Int, Int); 8])> = [
+  (
+    :ellipse,
+    [(270, -2), (-43, 72), (-35, -39), (-72, -18), (262, -214), (506, 62), (62, 234), (127, -234)],
+  ),
+  (
+    :stadium,
+    [(385, 12), (7, 66), (-232, 14), (195, 7), (-92, -63), (-145, 108), (88, -78), (28, -33)],
+  ),
+  (
+    :cushion,
+    [(-87, 0), (-46, -21), (-79, 23), (-85, -65), (133, -157), (237, 193), (-28, -85), (162, 14)],
+  ),
+]
+
+test "a loop that fits between two marks is refused" {
+  (start, pulls) = hidden_loops[each(0..3)]
+  ring = shape.knots(start, pulls.map(((x, y)) => Vector { x: F64(x), y: F64(y) }))
+  expect Rim.along(shape.curves_through(ring)) fails Refusal { fault: :kinked, .. }
+}
+
 type Pull = Int where -400 <= it <= 400
 
 fn cross_properly(a: Vector, b: Vector, c: Vector, d: Vector) -> Bool {
