@@ -1,6 +1,8 @@
 import math { tau }
 import ./angle { degree }
+import ./samples
 import ./shape { Handle, Shape }
+import ./tracing { Tracing }
 
 fn bent(start: Shape, pulls: [(Handle, F64, F64)]) -> Rim {
   var all = List.filled(shape.handle_count, Vector {})
@@ -64,6 +66,10 @@ test "the salt stays where it's put, unless that's off the table or against the 
     < 0.01
 }
 
+fn curves_of(start: Shape, pulls: [(Int, Int)]) -> List<Curve> {
+  shape.curves_through(shape.knots(start, pulls.map(((x, y)) => Vector { x: F64(x), y: F64(y) })))
+}
+
 // In each of these a handle's arm has shrunk to almost nothing and points backward, so the rim ties
 // a loop, or folds back on itself, in less than a tenth of a unit.
 const hidden_loops: List<(Shape, [(Int, Int); 8])> = [
@@ -83,16 +89,15 @@ const hidden_loops: List<(Shape, [(Int, Int); 8])> = [
 
 test "a loop that fits between two marks is refused" {
   (start, pulls) = hidden_loops[each(0..3)]
-  ring = shape.knots(start, pulls.map(((x, y)) => Vector { x: F64(x), y: F64(y) }))
-  expect Rim.along(shape.curves_through(ring)) fails Refusal { fault: :kinked, .. }
+  expect Rim.along(curves_of(start, pulls)) fails Refusal { fault: :kinked, .. }
+}
+
+test "the closer look below would see such a loop" {
+  (start, pulls) = hidden_loops[each(0, 1)]
+  expect Tracing.of(curves_of(start, pulls)).crosses_itself()
 }
 
 type Pull = Int where -400 <= it <= 400
-
-fn cross_properly(a: Vector, b: Vector, c: Vector, d: Vector) -> Bool {
-  (b - a).cross(c - a) * (b - a).cross(d - a) < 0.0
-    and (d - c).cross(a - c) * (d - c).cross(b - c) < 0.0
-}
 
 test "an accepted rim doesn't cross itself when it's looked at more closely, and has room for salt" (
   start: Shape,
@@ -100,17 +105,52 @@ test "an accepted rim doesn't cross itself when it's looked at more closely, and
 ) {
   set_time_limit(3m)
   rim = bent(start, pulls.map(((handle, x, y)) => (handle, F64(x), F64(y)))) catch _ { return }
-  points = rim.curves.flat_map(curve => List.filled_by(53, i => curve.point(F64(i) / 53.0)))
-  for later in 0..points.size {
-    for earlier in 0..later - 1 {
-      expect not cross_properly(
-        points[earlier],
-        points[earlier + 1],
-        points[later],
-        after(points, later),
-      )
-    }
-  }
-
+  expect not Tracing.of(rim.curves).crosses_itself()
   expect rim.surrounds(rim.free_spot_near(Vector { x: 440.0, y: 100.0 }), 15.0)
+}
+
+test "nor does one that's bent by every handle, or shrunk as far as it will go" (
+  start: Shape,
+  seed: Int,
+  is_tight: Bool,
+) {
+  set_time_limit(3m)
+  plan = if is_tight { samples.tight(start, seed) } else { samples.bent(start, seed) }
+  expect not Tracing.of(samples.rim_of(plan).curves).crosses_itself()
+}
+
+type Nudge = Int where -8 <= it <= 8
+
+test "every shape is still accepted when all its handles are nudged" (
+  start: Shape,
+  pulls: [(Nudge, Nudge); 8],
+) {
+  expect Rim.along(curves_of(start, pulls.map(((x, y)) => (Int(x), Int(y))))) succeeds
+}
+
+test "however tight the table, the salt is set down on it and clear of the wood" (
+  start: Shape,
+  seed: Int,
+  is_tight: Bool,
+  wanted: (Pull, Pull),
+) {
+  set_time_limit(3m)
+  rim = samples.rim_of(
+    if is_tight { samples.tight(start, seed) } else { samples.bent(start, seed) }
+  )
+  traced = Tracing.of(rim.curves)
+  spot = rim.free_spot_near(Vector { x: F64(wanted.0), y: F64(wanted.1) })
+
+  // The saltcellar is drawn with a radius of 15.
+  expect traced.encloses(spot) and traced.points.all(point => point.distance_to(spot) > 15.0)
+}
+
+fn circle(radius: F64) -> Rim {
+  by = 290.0 - radius
+  bent(:round, [(0, 0.0, by), (2, -by, 0.0), (4, 0.0, -by), (6, by, 0.0)])
+}
+
+test "the smallest round table has room for the salt, and a smaller one is refused" {
+  expect circle(21.0).free_spot_near(Vector { x: 400.0 }).distance_to(Vector { x: 4.0 }) < 0.01
+  expect circle(19.0) fails Refusal { fault: :kinked, .. }
 }

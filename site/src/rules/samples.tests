@@ -12,11 +12,26 @@ pub fn unbent(start: Shape) -> Plan {
 
 pub fn rim_of(plan: Plan) -> Rim { Rim.along(shape.curves_through(plan.knots())) }
 
-// Every handle is dragged twice, and many of the drags end close to a refusal.
-pub fn bent(start: Shape, seed: Int) -> Plan {
+pub fn bent(start: Shape, seed: Int) -> Plan { dragged(unbent(start), seed, size: 500.0) }
+
+// A table that's shrunk until it's nearly refused, more one way than the other, and then bent.
+pub fn tight(start: Shape, seed: Int) -> Plan {
   var rng = random.new(seed), plan = unbent(start)
+  for _ in 0..6 {
+    knots = plan.knots()
+    down = knots[0].at * -(0.5 + 0.1 * rng.float())
+    left = knots[2].at * -(0.5 + 0.1 * rng.float())
+    plan = furthest(plan, part => plan.pulled(0, down * part, true).pulled(2, left * part, true))
+  }
+
+  dragged(plan, seed, size: 20.0)
+}
+
+// Every handle is dragged twice, and many of the drags end close to a refusal.
+fn dragged(start: Plan, seed: Int, size: F64) -> Plan {
+  var rng = random.new(seed), plan = start
   for turn in 0..2 * handle_count {
-    by = Vector { x: rng.float() - 0.5, y: rng.float() - 0.5 } * 500.0
+    by = Vector { x: rng.float() - 0.5, y: rng.float() - 0.5 } * size
     plan = furthest(plan, fraction => plan.pulled(turn % handle_count, by * fraction, false))
   }
 

@@ -58,6 +58,34 @@ pub fn Tracing.encloses(self, target: Vector) -> Bool {
   swept.to_degrees().is_near(360.0, 1.0)
 }
 
+// The smallest loops form at the joints, so it looks at those much more closely.
+pub fn Tracing.crosses_itself(self) -> Bool {
+  if any_sides_cross(@points + @points[..1]) { return true }
+  for joint in 0..@points.size by points_per_curve {
+    if any_sides_cross(List.filled_by(200, i => @point(F64(joint) + F64(i - 100) / 25.0))) {
+      return true
+    }
+  }
+
+  false
+}
+
+fn any_sides_cross(line: [Vector]) -> Bool {
+  for later in 1..line.size - 1 {
+    for earlier in 0..later - 1 {
+      (a, b, c, d) = (line[earlier], line[earlier + 1], line[later], line[later + 1])
+      if are_on_opposite_sides(a, b, c, d) and are_on_opposite_sides(c, d, a, b) { return true }
+    }
+  }
+
+  false
+}
+
+// Points in a straight row are on neither side, whatever rounding says.
+fn are_on_opposite_sides(from: Vector, to: Vector, first: Vector, second: Vector) -> Bool {
+  (to - from).cross(first - from) * (to - from).cross(second - from) < -1e-22
+}
+
 // Whether the rim passes through a straight run, anywhere but within a hair of its ends.
 pub fn Tracing.cuts(self, from: Vector, to: Vector) -> Bool {
   heading = (to - from).with_length(1.0)
