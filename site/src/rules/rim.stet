@@ -12,6 +12,10 @@ pub const room_half_height = 320.0
 const marks_per_curve = 24
 const tightest_radius = 20.0
 
+// How far from the rim the salt is set down. No bend is tighter than this, so there's room beside
+// the rim unless another part is in the way.
+pub const salt_margin = tightest_radius * 0.8
+
 // A point on the rim, and a step of length one along it, clockwise.
 pub data Place { at: Vector, along: Vector }
 
@@ -30,6 +34,12 @@ pub type Rim { pub readonly curves: List<Curve>, marks: List<Vector>, distances:
   claim outline.never_meets_itself(@marks.map(Point.near))
   claim @marks.size == @curves.size * marks_per_curve
   claim every i, mark in @marks { identical(mark, place_on(@curves, F64(i)).at) }
+  claim has_room_for_salt(@curves, @marks)
+
+spec fn has_room_for_salt(curves: [Curve], marks: [Vector]) -> Bool {
+  not curves.is_empty()
+    and any i in 0..marks.size { is_inside(marks, spot_beside(curves, i), salt_margin) }
+}
 
 pub fn Rim.along(take curves: List<Curve>) -> Rim {
   require not curves.is_empty()
@@ -43,6 +53,7 @@ pub fn Rim.along(take curves: List<Curve>) -> Rim {
   refuse_pinch(marks, distances)
   refuse_inside_out(marks)
   refuse_too_large(marks)
+  refuse_cramped(curves, marks)
   Rim { curves, marks, distances }
 }
 
@@ -80,33 +91,42 @@ pub fn Rim.first_hit(self, origin: Vector, direction: Angle) -> Hit? {
 }
 
 // Whether a point is on the table, and at least this far from the rim.
-pub fn Rim.surrounds(self, point: Vector, margin: F64) -> Bool {
-  var is_inside = false
-  for i, from in @marks {
-    to = after(@marks, i)
-    if point.distance_to(point.nearest_between(from, to)) < margin { return false }
-    if (from.y > point.y) != (to.y > point.y)
-        and from.toward(to, (point.y - from.y) / (to.y - from.y)).x > point.x {
-      is_inside = not is_inside
-    }
-  }
-
-  is_inside
-}
+pub fn Rim.surrounds(self, point: Vector, margin: F64) -> Bool { is_inside(@marks, point, margin) }
 
 // The wanted spot if there's room for a saltcellar there, and otherwise a nearby one where there
 // is.
 pub fn Rim.free_spot_near(self, wanted: Vector) -> Vector {
-  // No bend is tighter than this, so there's room beside the rim unless another part is in the way.
-  margin = tightest_radius * 0.8
-  if @surrounds(wanted, margin) { return wanted }
+  claim never panics
+  claim @surrounds(result, salt_margin)
+  claim if @surrounds(wanted, salt_margin) { identical(result, wanted) }
 
-  places = List.filled_by(@marks.size, i => place_on(@curves, F64(i)))
-  spots = places.map(place => place.at + place.inward() * (margin + 1.0))
+  if @surrounds(wanted, salt_margin) { return wanted }
+
+  spots = List.filled_by(@marks.size, i => spot_beside(@curves, i))
   spots
       .sorted_by(spot => spot.distance_to(wanted).ordered_bits())
-      .first_where(spot => @surrounds(spot, margin))
-    else panic("a rim has no room for the salt")
+      .first_where(spot => @surrounds(spot, salt_margin))
+    else panic("a rim with no room for the salt is refused")
+}
+
+fn is_inside(marks: [Vector], point: Vector, margin: F64) -> Bool {
+  var crossed_oddly = false
+  for i, from in marks {
+    to = after(marks, i)
+    if point.distance_to(point.nearest_between(from, to)) < margin { return false }
+    if (from.y > point.y) != (to.y > point.y)
+        and from.toward(to, (point.y - from.y) / (to.y - from.y)).x > point.x {
+      crossed_oddly = not crossed_oddly
+    }
+  }
+
+  crossed_oddly
+}
+
+// Where the salt would stand if it were pushed up against the rim at this mark.
+fn spot_beside(curves: [Curve], mark: Int) -> Vector {
+  place = place_on(curves, F64(mark))
+  place.at + place.inward() * (salt_margin + 1.0)
 }
 
 // The position counts marks from the start of the first curve, and may fall between two of them.
@@ -187,4 +207,17 @@ fn refuse_too_large(marks: [Vector]) {
       fail Refusal { fault: :too_large, at: mark }
     }
   }
+}
+
+// No table is known that passes the other checks and fails this one. It's here so that setting the
+// salt down doesn't depend on that.
+fn refuse_cramped(curves: [Curve], marks: [Vector]) {
+  require not curves.is_empty()
+  claim succeeds == has_room_for_salt(curves, marks)
+
+  for i in 0..marks.size {
+    if is_inside(marks, spot_beside(curves, i), salt_margin) { return }
+  }
+
+  fail Refusal { fault: :pinched, at: curves[0].start }
 }

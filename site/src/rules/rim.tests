@@ -145,12 +145,19 @@ test "however tight the table, the salt is set down on it and clear of the wood"
   expect traced.encloses(spot) and traced.points.all(point => point.distance_to(spot) > 15.0)
 }
 
-fn circle(radius: F64) -> Rim {
-  by = 290.0 - radius
-  bent(:round, [(0, 0.0, by), (2, -by, 0.0), (4, 0.0, -by), (6, by, 0.0)])
+fn circle_curves(radius: Int) -> List<Curve> {
+  by = 290 - radius
+  curves_of(:round, [(0, by), (0, 0), (-by, 0), (0, 0), (0, -by), (0, 0), (by, 0), (0, 0)])
 }
 
 test "the smallest round table has room for the salt, and a smaller one is refused" {
-  expect circle(21.0).free_spot_near(Vector { x: 400.0 }).distance_to(Vector { x: 4.0 }) < 0.01
-  expect circle(19.0) fails Refusal { fault: :kinked, .. }
+  smallest = Rim.along(circle_curves(21))
+  expect smallest.free_spot_near(Vector { x: 400.0 }).distance_to(Vector { x: 4.0 }) < 0.01
+  expect Rim.along(circle_curves(19)) fails Refusal { fault: :kinked, .. }
+}
+
+test "a rim with no room for the salt would be refused for that alone" {
+  curves = circle_curves(15)
+  marks = List.filled_by(8 * marks_per_curve, i => place_on(curves, F64(i)).at)
+  expect refuse_cramped(curves, marks) fails Refusal { fault: :pinched, .. }
 }
