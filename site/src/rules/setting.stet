@@ -15,11 +15,20 @@ pub type Setting {
   pub readonly seats: List<Place>,
   pub readonly salt: Vector,
 }
+  // The rim is the one that the plan describes, and runs through the handles that are drawn.
+  claim identical(@knots, @plan.knots())
+  claim identical(@rim.curves, shape.curves_through(@plan.knots()))
+  // The salt is on that table, and where the plan puts it if there's room there.
+  claim @rim.surrounds(@salt, rim.salt_margin)
+  claim if @rim.surrounds(@plan.salt.vector(), rim.salt_margin) {
+    identical(@salt, @plan.salt.vector())
+  }
   claim @seats.size == @plan.guests
 
 // Fails with a `rim.Refusal` if the plan's table can't be built.
 pub fn Setting.of(plan: Plan) -> Setting {
   claim if succeeds { result.plan == plan }
+  claim succeeds == (Rim.along(shape.curves_through(plan.knots())) succeeds)
 
   knots = plan.knots()
   table_rim = Rim.along(shape.curves_through(knots))
@@ -31,6 +40,8 @@ pub fn Setting.of(plan: Plan) -> Setting {
 }
 
 pub fn Setting.reach_of(self, seat: Int) -> Reach {
+  claim identical(result.center, @seats[seat].at) and result.radius == F64(@plan.reach)
+
   Reach { center: @seats[seat].at, radius: F64(@plan.reach) }
 }
 
@@ -42,10 +53,12 @@ pub type Outcome { pub readonly shot: Shot, visits: List<List<F64>>, pub readonl
   }
 
 pub fn Setting.pass_salt(self, aim: Aim) -> Outcome {
+  // An aim is in tenths of a degree, and a heading in millionths.
+  claim identical(result.shot, Shot.across(@rim, @salt, aim * 100_000, @plan.bounces))
   claim result.visits.size == @plan.guests
   claim result.verdict == fairness.judge(result.counts())
   claim every seat, visits in result.visits {
-    visits.size == @reach_of(seat).visits(result.shot).size
+    identical(visits, @reach_of(seat).visits(result.shot))
   }
 
   shot = Shot.across(@rim, @salt, aim * angle.degree / 10, @plan.bounces)

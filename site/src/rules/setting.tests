@@ -1,10 +1,29 @@
-import ./plan { Spot }
+import ./plan { GuestCount, Spot }
+import ./samples
+import ./shape { Shape }
+import ./tracing { Tracing }
 
 const for_four = Plan { shape: :round, salt: Spot {}, aim: 0, guests: 4, reach: 50, bounces: 12 }
 
 test "guests sit evenly round the rim, clockwise from the top" {
   seats = Setting.of(for_four).seats.map(seat => Spot.near(seat.at))
   expect seats.map(at => (at.x, at.y)) == [(205, -205), (205, 205), (-205, 205), (-205, -205)]
+}
+
+test "on any table, each guest sits in the middle of an equal share of the rim" (
+  start: Shape,
+  seed: Int,
+  guests: GuestCount,
+) {
+  set_time_limit(3m)
+  laid = Setting.of(Plan { ..samples.bent(start, seed), guests })
+  traced = Tracing.of(laid.rim.curves)
+  share = traced.length_to(F64(traced.points.size)) / F64(guests)
+  for seat, place in laid.seats {
+    position = traced.position_nearest(place.at)
+    expect traced.point(position).distance_to(place.at) < 1e-6
+    expect traced.length_to(position).is_near((F64(seat) + 0.5) * share, 1.0)
+  }
 }
 
 test "a shot back and forth between two guests leaves out the others" {

@@ -51,6 +51,12 @@ pub fn knots(shape: Shape, pulls: [Vector]) -> List<Knot> {
 }
 
 pub fn curves_through(ring: [Knot]) -> List<Curve> {
+  // The rim is closed, and passes through every knot in turn.
+  claim result.size == ring.size
+  claim every i, curve in result {
+    identical(curve.start, ring[i].at) and identical(curve.end, result[(i + 1) % ring.size].start)
+  }
+
   List.filled_by(ring.size, i => {
     (from, to) = (ring[i], ring[(i + 1) % ring.size])
     Curve {

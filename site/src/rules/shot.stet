@@ -21,6 +21,7 @@ spec fn follows(before: Leg, after: Leg) -> Bool {
 }
 
 pub fn Shot.across(table_rim: Rim, start: Vector, aim: Angle, bounces: Size) -> Shot {
+  claim identical(result.start, start)
   claim result.legs.size <= bounces
   claim if result.legs.first() is some(first) {
     identical(first.from, start) and first.heading == aim

@@ -47,6 +47,17 @@ pub fn Tracing.position_nearest(self, target: Vector) -> F64 {
   best
 }
 
+// How far round the rim a position is, from the top handle.
+pub fn Tracing.length_to(self, position: F64) -> F64 {
+  var length = 0.0, at = 0.0
+  while at < position {
+    length += @point(at).distance_to(@point(min(at + 1.0, position)))
+    at += 1.0
+  }
+
+  length
+}
+
 // Whether the rim goes once round a point, clockwise.
 pub fn Tracing.encloses(self, target: Vector) -> Bool {
   var swept = 0.0
