@@ -56,6 +56,26 @@ test "each count is how often the drawn string enters that guest's drawn circle"
   }
 }
 
+test "as the salt rolls, each count keeps up with the string so far, and never falls" {
+  tab = open_tab("/")
+  tab.type("Bounces", "12")
+  tab.click("Pass the salt")
+  var before = counts(tab)
+  for _ in 0..20 {
+    wait(300ms)
+    points = string(tab)
+    for seat, count in counts(tab) {
+      circle = ".reaches > :nth-child({seat + 1}) .reach"
+      center = Vector { x: number(tab, circle, "cx"), y: number(tab, circle, "cy") }
+      expect count == entries(points, center, 90.0) and count >= before[seat]
+    }
+
+    before = counts(tab)
+  }
+
+  expect tab.is_visible("Pass it again")
+}
+
 fn entries(points: [Vector], center: Vector, radius: F64) -> Int {
   var total = 0, was_within = false
   for i in 1..points.size {

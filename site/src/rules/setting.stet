@@ -82,5 +82,12 @@ pub fn Outcome.counts(self) -> List<Size> { @visits.map(each => each.size) }
 
 // The counts as they stand when the salt has gone this far.
 pub fn Outcome.counts_after(self, distance: F64) -> List<Size> {
-  @visits.map(each => each.count(visit => visit <= distance))
+  claim result.size == @visits.size
+  claim every seat, count in result { count <= @counts()[seat] }
+
+  // Once the shot is over, they're the very counts that the verdict is about.
+  claim if distance == F64.infinity() { result == @counts() }
+
+  // It's written this way round so that no visit can be lost, even if its distance isn't a number.
+  @visits.map(each => each.count(visit => not (visit > distance)))
 }

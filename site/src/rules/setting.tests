@@ -51,6 +51,18 @@ test "any plan is either refused or can be played to its end" (plan: Plan, bend:
   expect outcome.counts_after(outcome.shot.length()) == outcome.counts()
 }
 
+test "on a bent table too, every visit has been counted by the last bounce" (
+  start: Shape,
+  seed: Int,
+  party: Plan,
+) {
+  set_time_limit(3m)
+  plan = Plan { ..party, shape: start, pulls: samples.bent(start, seed).pulls }
+  outcome = Setting.of(plan).pass_salt(plan.aim)
+  expect outcome.shot.legs.size == plan.bounces
+  expect outcome.counts_after(outcome.shot.length()) == outcome.counts()
+}
+
 test "a twin shot stays close on the round table" {
   laid = Setting.of(Plan { ..for_four, salt: Spot { x: 70, y: 100 }, bounces: 96 })
   expect laid.twin_parts_at(laid.pass_salt(each(0..12) * 300).shot) is none

@@ -1,18 +1,14 @@
 // Plays the shot out. Its whole course is known from the start, so this only keeps how far along it
 // is.
+import ../rules/pace { Distance }
 import ./chimes
 import ./host
 import ./progress
 
-// The salt sets off slowly enough to follow, and gathers speed so that a long shot doesn't drag.
-const first_speed = 480.0
-const speed_gain = 0.4
-const top_speed = 4200.0
-
 pub type Stage = aiming | rolling | finished
 
 pub var stage = Stage.aiming
-var distance = 0.0
+var distance: Distance = 0.0
 
 // The string that the salt has left so far, and where the salt is.
 pub live trail = if @stage == :aiming { [] } else { host.outcome.shot.trail(@distance) }
@@ -29,6 +25,8 @@ pub live counts = if @stage == :aiming {
 } else {
   host.outcome.counts_after(@distance)
 }
+
+tested claim if @stage == :finished { @counts == host.outcome.counts() }
 
 pub fn start_or_skip() {
   if @stage == :rolling { finish() } else { start() }
@@ -58,19 +56,16 @@ task roll {
   var last_frame = await Window.next_frame()
   while @distance < host.outcome.shot.length() {
     now = await Window.next_frame()
-
-    // A hidden tab gets no frames, so a long gap counts as a short one.
-    seconds = min(now - last_frame, 100.0) / 1000.0
+    advance(now - last_frame)
     last_frame = now
-    advance(min(first_speed + speed_gain * @distance, top_speed) * seconds)
   }
 
   finish()
 }
 
-fn advance(step: F64) {
+fn advance(gap: F64) {
   before = host.outcome.counts_after(@distance)
-  @distance += step
+  @distance = pace.after_frame(@distance, gap)
   for seat, count in host.outcome.counts_after(@distance) {
     if count > before[seat] { chimes.ring(seat) }
   }
