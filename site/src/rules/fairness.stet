@@ -19,6 +19,13 @@ pub fn judge(counts: [Size]) -> Verdict {
     every seat in 0..counts.size { seats.has(seat) == (counts[seat] == 0) }
   }
 
+  // Everyone who's named is at the table, and is named once, in the order that they sit.
+  claim if result is :left_out(seats) {
+    (every seat in seats { 0 <= seat < counts.size }) and every later in 0..seats.size {
+      every earlier in 0..later { seats[earlier] < seats[later] }
+    }
+  }
+
   claim if result is :uneven(favored, slighted) {
     0 <= favored < counts.size
       and 0 <= slighted < counts.size
