@@ -2,6 +2,7 @@ import widgets/toasts
 import widgets/tooltips
 import ./state/commands
 import ./state/host
+import ./state/progress
 import ./state/sharing
 import ./views/advice { Advice, ButlerSwitch }
 import ./views/announcer { Announcer }
@@ -11,6 +12,9 @@ import ./views/menu { Menu }
 import ./views/room { Room }
 import ./views/tally { Tally }
 import ./views/toolbar { Toolbar }
+
+// Nothing else writes to the browser's storage, so a dinner is only marked as won with a Win.
+claim never uses Storage.set except [progress.note_fair, progress.save_open_table]
 
 live instructions = [
   (host.may_bend, "Pull the brass handles."),

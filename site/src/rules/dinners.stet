@@ -36,6 +36,16 @@ pub fn Dinner.next(self) -> Dinner? { Dinner.all.get(Int(self) + 1) }
 
 // Whether a plan differs from the opening one only in what this dinner leaves to the host.
 pub fn Dinner.allows(self, plan: Plan) -> Bool {
+  spec given = opening(self)
+  spec is_same_party =
+    plan.guests == given.guests and plan.reach == given.reach and plan.bounces == given.bounces
+  claim result
+    == (is_same_party
+      and plan.shape == given.shape
+      and (@may_bend or plan.pulls == given.pulls)
+      and (@may_move_salt or plan.salt == given.salt)
+      and (@may_aim or plan.aim == given.aim))
+
   var fixed = plan
   start = opening(self)
   if @may_bend { fixed.pulls = start.pulls }

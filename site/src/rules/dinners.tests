@@ -1,5 +1,6 @@
 import ./setting { Setting }
 import ./vector { Vector }
+import ./win { Win }
 
 fn is_fair(plan: Plan) -> Bool { Setting.of(plan).pass_salt(plan.aim).verdict == :fair }
 
@@ -33,6 +34,15 @@ test "a dinner allows no change that it doesn't offer" {
   expect dinner.allows(Plan { ..start, salt: Spot { x: 1 } }) == dinner.may_move_salt
   expect not dinner.allows(Plan { ..start, guests: 2 })
     and not dinner.allows(Plan { ..start, reach: 140 })
+}
+
+test "only a fair shot that's within a dinner's rules wins it" {
+  dinner = each(Dinner.all)
+  expect Win.of(dinner, Setting.of(solution(dinner)))?.dinner == dinner
+  expect Win.of(dinner, Setting.of(opening(dinner))) is none
+
+  // The next dinner's solution is fair, but isn't this one's table.
+  expect Win.of(dinner, Setting.of(solution(dinner.next() else :supper))) is none
 }
 
 test "as its story says, hardly any aim from the middle of the long table is fair" {

@@ -1,6 +1,7 @@
 // Plays the shot out. Its whole course is known from the start, so this only keeps how far along it
 // is.
 import ../rules/pace { Distance }
+import ../rules/win { Win }
 import ./chimes
 import ./host
 import ./progress
@@ -45,7 +46,9 @@ fn finish() {
   if host.outcome.verdict != :fair { return }
 
   chimes.toast(host.plan.guests)
-  if host.dinner is some(dinner) { progress.note_fair(dinner) }
+  if host.dinner is some(dinner) and Win.of(dinner, host.laid) is some(win) {
+    progress.note_fair(win)
+  }
 }
 
 pub fn clear() { @stage = :aiming }

@@ -2,6 +2,7 @@
 import storage
 import ../rules/dinners { Dinner }
 import ../rules/plan { Plan }
+import ../rules/win { Win }
 
 live saved_table = storage.slot<Plan?>("open-table", none)
 live saved_dinners = storage.slot("fair-dinners", List<Dinner>())
@@ -11,8 +12,4 @@ pub live fair_dinners = @saved_dinners.value
 
 pub fn save_open_table(plan: Plan) { @saved_table.set(plan) }
 
-pub fn note_fair(dinner: Dinner) {
-  @saved_dinners.change(it => {
-    if not it.has(dinner) { it.push(dinner) }
-  })
-}
+pub fn note_fair(win: Win) { @saved_dinners.change(it => win.add_to(edit it)) }
