@@ -21,6 +21,10 @@ test "salt that only passes by is a visit, and a near miss isn't" {
   expect Reach { center: Vector { x: 50.1 }, radius: 50.0 }.visits(shot).is_empty()
 }
 
+test "the very edge of a circle is within reach" {
+  expect east.holds(Vector { x: 260.0, y: 40.0 }) and not east.holds(Vector { x: 260.0, y: 40.001 })
+}
+
 test "a guest behind the salt isn't visited" {
   expect east.visits(shot_on(:round, Vector {}, 270 * degree, 1)).is_empty()
 }

@@ -30,6 +30,12 @@ test "other shapes that couldn't be built are refused" {
   expect bent(:round, [(4, 0.0, 31.0)]) fails Refusal { fault: :too_large, .. }
 }
 
+// The peanut's waist is 300 across, and each side's wood is 18 thick.
+test "a waist is pinched just when it has no room for the wood" {
+  expect bent(:peanut, [(0, 0.0, 131.0), (4, 0.0, -131.0)]) succeeds
+  expect bent(:peanut, [(0, 0.0, 133.0), (4, 0.0, -133.0)]) fails Refusal { fault: :pinched, .. }
+}
+
 test "a table that's squashed flat, or into a point, is refused" {
   expect bent(:round, [(2, -290.0, 0.0), (6, 290.0, 0.0)]) fails Refusal { .. }
   expect bent(:round, [
@@ -64,6 +70,12 @@ test "the salt stays where it's put, unless that's off the table or against the 
   expect round.free_spot_near(Vector { x: 270.0 }) == Vector { x: 270.0 }
   expect round.free_spot_near(Vector { x: each(285.0, 400.0) }).distance_to(Vector { x: 273.0 })
     < 0.01
+}
+
+test "a margin is measured to the rim, and not just to its marks" {
+  (stadium, x) = (bent(:stadium, []), F64(each(0..20)))
+  expect stadium.surrounds(Vector { x, y: -213.99 }, 16.0)
+  expect not stadium.surrounds(Vector { x, y: -214.01 }, 16.0)
 }
 
 fn curves_of(start: Shape, pulls: [(Int, Int)]) -> List<Curve> {
