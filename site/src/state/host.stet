@@ -48,6 +48,11 @@ fn lay(wanted: Plan) -> Setting {
 
 pub fn open_table() { begin(none, progress.open_table else first_plan) }
 
+// There's one open table. A tab that kept an older one would save that over it at its next change.
+pub fn follow_other_tab() {
+  if @dinner is none { open_table() }
+}
+
 // Choosing the current dinner starts it over, which can be undone.
 pub fn open_dinner(chosen: Dinner) {
   if @dinner == chosen {

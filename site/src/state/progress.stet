@@ -3,8 +3,11 @@ import storage
 import ../rules/dinners { Dinner }
 import ../rules/plan { Plan }
 import ../rules/win { Win }
+import ./host
 
-live saved_table = storage.slot<Plan?>("open-table", none)
+live saved_table =
+  storage.slot<Plan?>("open-table", none, on.outside_change: host.follow_other_tab())
+
 live saved_dinners = storage.slot("fair-dinners", List<Dinner>())
 
 pub live open_table = @saved_table.value
