@@ -56,3 +56,14 @@ test "the saved drawing has the rim and every leg of the string" {
   expect picture.contains(`points="0.0,-145.0 251.1,-145.0"`)
   expect picture.contains(`points="251.1,-145.0 0.0,290.0"`)
 }
+
+test "the table that a link replaced can still be had after the tab is closed" {
+  tab = open_tab("/")
+  tab.click("Peanut")
+  tab.visit(round_for_three)
+  tab.close()
+
+  next_day = open_tab("/")
+  next_day.click("Undo")
+  expect is_at(next_day, "Right handle", 410.0, 0.0) and counts(next_day).size == 6
+}
