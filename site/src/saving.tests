@@ -16,28 +16,44 @@ test "a tab that was left open doesn't save its old table over a newer one" {
 // As much of a table as the steps below can change.
 data Table { shape: Shape, degrees: Int }
 
-type Step = choose_a_shape | turn | reload | play_a_dinner
+type Step = choose_a_shape | turn | follow_a_link | undo | redo | reload | play_a_dinner
 
 fn shows(tab: BrowserTab, wanted: Table) -> Bool {
   tab.texts(css(".shapes [aria-pressed=true]")) == [wanted.shape.label]
     and aim(tab) == F64(wanted.degrees)
 }
 
-test "there's one open table, whichever tab changes it" {
+// The model is every table that has been laid, in order, and which of them is on show.
+test "there's one open table, and Undo leads back through all that it has been, in either tab" {
   set_time_limit(3m)
   var rng = random.new(each(0..4))
   tabs = [open_tab("/"), open_tab("/")]
-  var wanted = Table { shape: :ellipse, degrees: 82 }
+  var laid: List<Table> = [Table { shape: :ellipse, degrees: 82 }], at = 0
   for _ in 0..40 {
     tab = tabs[rng.below(2)]
+    var changed = laid[at]
     match Step.all[rng.below(Step.all.size)] {
       :choose_a_shape => {
-        wanted.shape = Shape.all[rng.below(Shape.all.size)]
-        tab.click(wanted.shape.label)
+        changed.shape = Shape.all[rng.below(Shape.all.size)]
+        tab.click(changed.shape.label)
       }
       :turn => {
+        changed.degrees += 1
         tab.click("Turn right 1°")
-        wanted.degrees += 1
+      }
+      :follow_a_link => {
+        changed = Table { shape: Shape.all[rng.below(Shape.all.size)], degrees: rng.below(300) }
+        tab.visit("/?table={changed.shape.name}_{changed.degrees * 10}_3_60_12" + "_0".repeat(18))
+      }
+      :undo => {
+        tab.press("ctrl+z")
+        at = max(at - 1, 0)
+        changed = laid[at]
+      }
+      :redo => {
+        tab.press("ctrl+shift+z")
+        at = min(at + 1, laid.size - 1)
+        changed = laid[at]
       }
       :reload => tab.reload()
       :play_a_dinner => {
@@ -47,7 +63,22 @@ test "there's one open table, whichever tab changes it" {
       }
     }
 
-    expect shows(tabs[0], wanted) and shows(tabs[1], wanted)
+    if changed != laid[at] {
+      at += 1
+      laid.truncate(at)
+      laid.push(changed)
+    }
+
+    for either in tabs {
+      expect shows(either, laid[at])
+      expect either.is_disabled("Undo") == (at == 0)
+      expect either.is_disabled("Redo") == (at == laid.size - 1)
+    }
+  }
+
+  for earlier in reverse laid[..at] {
+    tabs[0].click("Undo")
+    expect shows(tabs[0], earlier)
   }
 }
 
