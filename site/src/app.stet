@@ -14,7 +14,7 @@ import ./views/tally { Tally }
 import ./views/toolbar { Toolbar }
 
 // Nothing else writes to the browser's storage, so a dinner is only marked as won with a Win.
-claim never uses Storage.set except [progress.note_fair, progress.save_open_table]
+claim never uses Storage.set except [progress.note_fair, progress.save_step]
 
 live instructions = [
   (host.may_bend, "Pull the brass handles."),

@@ -91,3 +91,28 @@ test "a dinner isn't disturbed by another tab, whose table is there afterward" {
   dining.click("Open table")
   expect shows(dining, Table { shape: :peanut, degrees: 82 })
 }
+
+test "when storage is full, the page says so, Undo still works, and what was saved is safe" {
+  tab = open_tab("/")
+  tab.click("Peanut")
+  tab.set_storage_full(true)
+  tab.click("Round")
+  tab.click("Egg")
+  tab.click("Undo")
+  expect shows(tab, Table { shape: :round, degrees: 82 })
+  expect tab.is_visible("Your changes couldn't be saved on this device.")
+  tab.reload()
+  expect shows(tab, Table { shape: :peanut, degrees: 82 })
+}
+
+test "a table that was saved without a history is still there, and Undo leads back to it" {
+  tab = open_tab("/")
+  egg = `{"shape":"egg","salt":{},"aim":350,"guests":3,"reach":50,"bounces":12}`
+  tab.store(:local, "open-table", egg)
+  tab.reload()
+  tab.click("Round")
+  tab.reload()
+  expect shows(tab, Table { shape: :round, degrees: 35 })
+  tab.click("Undo")
+  expect shows(tab, Table { shape: :egg, degrees: 35 })
+}

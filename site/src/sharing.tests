@@ -25,6 +25,7 @@ test "a link can be undone, and doesn't come back at a reload" {
   tab.click("Peanut")
   tab.visit(round_for_three)
   expect is_at(tab, "Right handle", 290.0, 0.0) and aim(tab) == 90.0
+  expect tab.is_visible("This is the table from your link. Undo brings back your own.")
   tab.click("Undo")
   tab.reload()
   expect is_at(tab, "Right handle", 410.0, 0.0) and counts(tab).size == 6
@@ -39,6 +40,7 @@ test "a link can't bring in a rim that crosses itself" {
   tab = open_tab("/?table=stadium_0_3_60_12_0_0_0_520" + "_0".repeat(14))
   expect news(tab) == ["The carpenter refuses", "The rim would cross itself."]
   expect is_at(tab, "Top handle", 0.0, -260.0) and counts(tab).size == 6
+  expect tab.is_disabled("Undo") and not tab.has_text(css("body"), "the table from your link")
 }
 
 test "the saved drawing has the rim and every leg of the string" {

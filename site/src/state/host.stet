@@ -1,23 +1,14 @@
 // The table as the host has it now. A change is first tried, as often as a drag likes, and then
 // kept.
-import extra/undo
 import ../rules/curve { Curve }
 import ../rules/dinners { Dinner }
-import ../rules/plan { Plan, Spot }
+import ../rules/history { History, Step }
+import ../rules/plan { Plan }
 import ../rules/rim { Refusal }
 import ../rules/setting { Setting }
 import ../rules/shape
 import ./playback
-import ./progress
-
-const first_plan = Plan {
-  shape: :ellipse,
-  salt: Spot { x: -40, y: 150 },
-  aim: 820,
-  guests: 6,
-  reach: 90,
-  bounces: 48,
-}
+import ./progress { first_plan }
 
 // A rim that was asked for and couldn't be built.
 pub data Refused { curves: List<Curve>, why: Refusal }
@@ -25,11 +16,14 @@ pub data Refused { curves: List<Curve>, why: Refusal }
 // This is none at the open table, where anything may be changed.
 pub var dinner: Dinner? = none
 
-pub var laid = lay(progress.open_table else first_plan)
-pub var kept = @laid.plan
-pub var refused: Refused? = none
-pub var history = undo.History<Plan>.new()
+// A dinner's history lasts only until the host leaves it.
+var dinner_history = History(first_plan)
 
+pub var laid = lay(progress.open_table.plan)
+pub var refused: Refused? = none
+
+pub live history = if @dinner is none { progress.open_table } else { @dinner_history }
+pub live kept = @history.plan
 pub live plan = @laid.plan
 pub live outcome = @laid.pass_salt(@plan.aim)
 
@@ -46,9 +40,9 @@ fn lay(wanted: Plan) -> Setting {
   }
 }
 
-pub fn open_table() { begin(none, progress.open_table else first_plan) }
+pub fn open_table() { begin(none) }
 
-// There's one open table. A tab that kept an older one would save that over it at its next change.
+// There's one open table, so every tab that's at it shows the same one.
 pub fn follow_other_tab() {
   if @dinner is none { open_table() }
 }
@@ -58,15 +52,14 @@ pub fn open_dinner(chosen: Dinner) {
   if @dinner == chosen {
     change(dinners.opening(chosen))
   } else {
-    begin(chosen, dinners.opening(chosen))
+    @dinner_history = History(dinners.opening(chosen))
+    begin(chosen)
   }
 }
 
-fn begin(chosen: Dinner?, start: Plan) {
+fn begin(chosen: Dinner?) {
   @dinner = chosen
-  @laid = lay(start)
-  @kept = @plan
-  @history.clear()
+  @laid = lay(@kept)
   forget_refusal()
   playback.clear()
 }
@@ -86,15 +79,11 @@ pub fn try_out(wanted: Plan) {
 
 pub fn keep() {
   if @refused is not none { forget_refusal_soon() }
-  if @plan == @kept { return }
-
-  @history.record(@kept)
-  @kept = @plan
-  save()
+  if @plan != @kept { record(:keep(@plan)) }
 }
 
-fn save() {
-  if @dinner is none { progress.save_open_table(@kept) }
+fn record(step: Step) {
+  if @dinner is none { progress.save_step(step) } else { @dinner_history.go(step) }
 }
 
 pub fn change(wanted: Plan) {
@@ -104,17 +93,12 @@ pub fn change(wanted: Plan) {
 
 pub fn turn(tenths: Int) { change(@plan.turned(tenths)) }
 
-pub fn undo_change() {
-  if @history.undo(edit @kept) { return_to_kept() }
-}
+pub fn undo_change() { retrace(:undo) }
+pub fn redo_change() { retrace(:redo) }
 
-pub fn redo_change() {
-  if @history.redo(edit @kept) { return_to_kept() }
-}
-
-fn return_to_kept() {
+fn retrace(step: Step) {
+  record(step)
   try_out(@kept)
-  save()
 }
 
 pub fn forget_refusal() {

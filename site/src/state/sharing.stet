@@ -32,5 +32,9 @@ pub fn open_link() {
     return
   }
 
+  own = host.plan
   host.change(wanted)
+  if host.plan != own {
+    toasts.show("This is the table from your link. Undo brings back your own.")
+  }
 }
