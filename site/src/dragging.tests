@@ -106,3 +106,10 @@ test "the arrow keys move whichever piece has the focus" {
   expect is_at(tab, "Top handle", 0.0, -250.0) and is_at(tab, "Saltcellar", -50.0, 150.0)
   expect aim(tab) == 82.0
 }
+
+test "the stadium can be made shorter by its end" {
+  tab = open_tab("/")
+  tab.click("Stadium")
+  drag(tab, (400.0, 0.0), (230.0, 0.0))
+  expect news(tab)[0] == "Take aim" and is_at(tab, "Right handle", 230.0, 0.0)
+}
