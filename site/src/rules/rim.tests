@@ -140,6 +140,31 @@ test "every shape is still accepted when all its handles are nudged" (
   expect Rim.along(curves_of(start, pulls.map(((x, y)) => (Int(x), Int(y))))) succeeds
 }
 
+type Slide = Int where -200 <= it <= 200
+
+// The ends may be bent past building, but that is no fault of the sides.
+test "a straight side never doubles back, however its handles slide along it" (slides: [Slide; 8]) {
+  curves = curves_of(:stadium, slides.map(x => (Int(x), 0)))
+  sides = [curves[7], curves[0], curves[3], curves[4]]
+  if sides.any(side => (side.end.x - side.start.x) * -side.start.y / 230.0 < 10.0) { return }
+
+  for side in sides {
+    for i in 0..100 {
+      step = side.point(F64(i + 1) / 100.0) - side.point(F64(i) / 100.0)
+      expect step.dot(side.end - side.start) > 0.0 and step.y.abs() < 1e-9
+    }
+  }
+}
+
+test "a stadium can be shortened until it has hardly any straight side left" {
+  (handle, is_mirrored, furthest) =
+    each((2, false, 260), (6, false, -260), (2, true, 220), (1, false, 150), (1, true, 150))
+  for part in 1..=10 {
+    by = Vector { x: F64(-furthest * part / 10) }
+    expect samples.rim_of(samples.unbent(:stadium).pulled(handle, by, is_mirrored)) succeeds
+  }
+}
+
 test "however tight the table, the salt is set down on it and clear of the wood" (
   start: Shape,
   seed: Int,
