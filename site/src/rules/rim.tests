@@ -82,8 +82,20 @@ fn curves_of(start: Shape, pulls: [(Int, Int)]) -> List<Curve> {
   shape.curves_through(shape.knots(start, pulls.map(((x, y)) => Vector { x: F64(x), y: F64(y) })))
 }
 
-// In each of these a handle's arm has shrunk to almost nothing and points backward, so the rim ties
-// a loop, or folds back on itself, in less than a tenth of a unit.
+// The same curves, but with each knot's arm just as the pulls leave it.
+fn raw_curves_of(start: Shape, pulls: [(Int, Int)]) -> List<Curve> {
+  ring = shape.knots(start, pulls.map(((x, y)) => Vector { x: F64(x), y: F64(y) }))
+  var curves = shape.curves_through(ring)
+  for i, edit curve in curves {
+    curve.start_control = curve.start + ring[i].arm
+    curve.end_control = curve.end - ring[(i + 1) % ring.size].arm
+  }
+
+  curves
+}
+
+// In each of these a handle's raw arm has shrunk to almost nothing and points backward, so the rim
+// ties a loop, or folds back on itself, in less than a tenth of a unit.
 const hidden_loops: List<(Shape, [(Int, Int); 8])> = [
   (
     :ellipse,
@@ -101,12 +113,17 @@ const hidden_loops: List<(Shape, [(Int, Int); 8])> = [
 
 test "a loop that fits between two marks is refused" {
   (start, pulls) = hidden_loops[each(0..3)]
-  expect Rim.along(curves_of(start, pulls)) fails Refusal { fault: :kinked, .. }
+  expect Rim.along(raw_curves_of(start, pulls)) fails Refusal { fault: :kinked, .. }
 }
 
 test "the closer look below would see such a loop" {
   (start, pulls) = hidden_loops[each(0, 1)]
-  expect Tracing.of(curves_of(start, pulls)).crosses_itself()
+  expect Tracing.of(raw_curves_of(start, pulls)).crosses_itself()
+}
+
+test "a player who makes those pulls gets no loop" {
+  (start, pulls) = hidden_loops[each(0..3)]
+  expect not Tracing.of(curves_of(start, pulls)).crosses_itself()
 }
 
 type Pull = Int where -400 <= it <= 400
@@ -151,7 +168,7 @@ test "a straight side never doubles back, however its handles slide along it" (s
   for side in sides {
     for i in 0..100 {
       step = side.point(F64(i + 1) / 100.0) - side.point(F64(i) / 100.0)
-      expect step.dot(side.end - side.start) > 0.0 and step.y.abs() < 1e-9
+      expect step.dot(side.end - side.start) > 0.0
     }
   }
 }

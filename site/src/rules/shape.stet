@@ -34,6 +34,10 @@ fn arc_weight(sweep: F64) -> F64 { (1.0 + 2.0 * (sweep / 2.0).cos()) / 3.0 }
 const eighth_arm = arc_arm(tau / 8.0)
 const quarter_arm = arc_arm(tau / 4.0)
 
+// As a share of the distance between a knot's neighbors. A circle's arms are about three times
+// this.
+const shortest_arm = 0.06
+
 // The knots of a shape whose handles have each been pulled by so much.
 pub fn knots(shape: Shape, pulls: [Vector]) -> List<Knot> {
   require pulls.size == handle_count
@@ -58,15 +62,36 @@ pub fn curves_through(ring: [Knot]) -> List<Curve> {
   }
 
   List.filled_by(ring.size, i => {
-    (from, to) = (ring[i], ring[(i + 1) % ring.size])
+    next = (i + 1) % ring.size
+    (from, to) = (ring[i], ring[next])
+    (leaving, arriving) = (onward_arm(ring, i), onward_arm(ring, next))
+    fit = share_that_fits(leaving, arriving, to.at - from.at)
     Curve {
       start: from.at,
-      start_control: from.at + from.arm,
-      end_control: to.at - to.arm,
+      start_control: from.at + leaving * fit,
+      end_control: to.at - arriving * fit,
       end: to.at,
       weight: from.weight,
     }
   })
+}
+
+// Pushing a knot's neighbors together can shrink its arm to nothing, and then turn it backward. So
+// an arm always goes some of the way from one neighbor to the other.
+fn onward_arm(ring: [Knot], index: Int) -> Vector {
+  arm = ring[index].arm
+  span = ring[(index + 1) % ring.size].at - ring[(index + ring.size - 1) % ring.size].at
+  lacking = shortest_arm * span.length() - arm.dot(span.with_length(1.0))
+  if lacking > 0.0 { arm + span.with_length(lacking) } else { arm }
+}
+
+// Arms that reach too far past each other fold a curve back on itself, which can't be seen if it's
+// straight. If they go a and b along the chord, that happens at an overlap of sqrt(a * b), so
+// they're shortened to overlap by no more than half of that.
+fn share_that_fits(leaving: Vector, arriving: Vector, chord: Vector) -> F64 {
+  (a, b) = (leaving.dot(chord.with_length(1.0)), arriving.dot(chord.with_length(1.0)))
+  if a <= 0.0 or b <= 0.0 { return 1.0 }
+  min(chord.length() / (a + b - (a * b).sqrt() / 2.0), 1.0)
 }
 
 // Every knot follows the pull by cos(a) * (1 + cos(a)) / 2, where a is its angle from the handle.
