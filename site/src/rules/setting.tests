@@ -74,3 +74,11 @@ test "a twin shot strays from the long axis of the ellipse" {
   laid = Setting.of(Plan { ..for_four, shape: :ellipse })
   expect laid.twin_parts_at(laid.pass_salt(900).shot) == 6
 }
+
+// The stadium's ends are at ±400, so the salt stands on the very edge of one guest's circle.
+test "the guest on the left can reach as far as the one on the right" {
+  on_right = Plan { ..for_four, shape: :stadium, guests: 2, salt: Spot { x: 350 } }
+  on_left = Plan { ..on_right, salt: Spot { x: -350 } }
+  expect Setting.of(on_right).pass_salt(0).counts() == [2, 1]
+  expect Setting.of(on_left).pass_salt(0).counts() == [1, 2]
+}
