@@ -1,4 +1,4 @@
-import ./plan { GuestCount, Spot }
+import ./plan { ArmLength, GuestCount, Spot }
 import ./samples
 import ./shape { Shape }
 import ./tracing { Tracing }
@@ -81,4 +81,43 @@ test "the guest on the left can reach as far as the one on the right" {
   on_left = Plan { ..on_right, salt: Spot { x: -350 } }
   expect Setting.of(on_right).pass_salt(0).counts() == [2, 1]
   expect Setting.of(on_left).pass_salt(0).counts() == [1, 2]
+}
+
+// On these shapes two guests sit at the very ends, and the middle one of an odd party at the
+// bottom.
+type Even = Shape where it != :egg
+
+test "salt that runs along the very edge of a circle visits that guest, and a unit wider misses" (
+  start: Even,
+  reach: ArmLength,
+  choice: u8,
+) {
+  knots = samples.unbent(start).knots()
+  (end, bottom, odd) = (Spot.near(knots[2].at).x, Spot.near(knots[4].at).y, Int(choice) % 5 + 1)
+  for (gap, visits) in [(reach, 1), (reach + 1, 0)] {
+    for (guests, seat, salt, aim) in [
+      (2, 0, Spot { x: end - gap, y: 7 }, 0),
+      (2, 1, Spot { x: gap - end, y: 7 }, 0),
+      (2 * odd + 1, odd, Spot { x: -7, y: bottom - gap }, 900),
+      (2 * odd + 1, odd, Spot { x: 7, y: bottom - gap }, 2700),
+    ] {
+      outcome = Setting.of(Plan { ..for_four, shape: start, guests, reach, salt }).pass_salt(aim)
+      expect outcome.counts_after(14.0)[seat] == visits
+    }
+  }
+}
+
+test "a shot's mirror image gives each guest the count of the one opposite" (
+  start: Even,
+  party: Plan,
+  tens: (u8, u8),
+) {
+  salt = Spot { x: Int(tens.0) % 20 * 10, y: Int(tens.1) % 13 * 10 }
+  plan = Plan { ..party.reshaped(start), salt, reach: party.reach / 10 * 10, bounces: 12 }
+  mirrored = Plan { ..plan, salt: Spot { ..salt, x: -salt.x } }
+  for aim in [0, 900, 1800, 2700] {
+    (one, other) =
+      (Setting.of(plan).pass_salt(aim), Setting.of(mirrored).pass_salt((3600 - aim) % 3600))
+    expect one.counts() == other.counts().reversed()
+  }
 }
