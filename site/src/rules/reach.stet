@@ -2,10 +2,14 @@
 import ./shot { Leg, Shot }
 import ./vector { Vector }
 
+// Seats and bounces are placed only to within rounding, which mustn't decide whether salt on the
+// very edge of a circle is a visit. This is well above that, and far too small to see.
+const rounding = 1e-6
+
 // A disc round the guest's place at the rim. Its edge counts as part of it.
 pub data Reach { center: Vector, radius: F64 }
 
-pub fn Reach.holds(self, point: Vector) -> Bool { @center.distance_to(point) <= @radius }
+pub fn Reach.holds(self, point: Vector) -> Bool { @center.distance_to(point) <= @radius + rounding }
 
 // How far the salt has gone at each of this guest's visits. Setting it down within reach is a
 // visit.
