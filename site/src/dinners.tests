@@ -1,5 +1,6 @@
 import test_tabs { BrowserTab, css, open_tab, wait }
 import ./helpers { aim, counts, drag, is_at, news, pass_and_skip, position, rim_path }
+import ./rules/vector { Vector }
 
 with test_tabs
 
@@ -67,6 +68,21 @@ test "a glued cellar can't be turned in any way, and the dinner is won by bendin
   for _ in 0..8 { tab.press_in(css("[aria-label='Bottom handle']"), "up") }
   pass_and_skip(tab)
   expect tab.is_visible("A glued cellar, made fair")
+}
+
+test "a bend that would push the glued saltcellar is refused, and the one before it wins" {
+  tab = open_tab("/")
+  tab.click("Six dinners")
+  tab.click("A glued cellar")
+  for _ in 0..10 { tab.press_in(css("[aria-label='Bottom handle']"), "up") }
+  expect news(tab) == ["The carpenter refuses", "The rim would push the glued saltcellar."]
+  expect is_at(tab, "Bottom handle", -65.0, 175.0) and tab.count(css(".refused")) == 1
+  expect position(tab, css(".salt")) == Vector { x: -20.0, y: 150.0 }
+
+  pass_and_skip(tab)
+  expect counts(tab) == [6, 6, 6, 5, 6] and tab.is_visible("A glued cellar, made fair")
+  for _ in 0..9 { tab.click("Undo") }
+  expect is_at(tab, "Bottom handle", -65.0, 265.0) and tab.is_disabled("Undo")
 }
 
 test "choosing the current dinner starts it over" {
