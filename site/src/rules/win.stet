@@ -5,6 +5,9 @@ import ./setting { Setting }
 pub type Win { pub readonly dinner: Dinner, laid: Setting }
   claim @dinner.allows(@laid.plan)
   claim @laid.pass_salt(@laid.plan.aim).verdict is :fair
+  // If the salt may not be moved, the winning shot began at its opening spot.
+  claim @dinner.may_move_salt
+    or identical(@laid.pass_salt(@laid.plan.aim).shot.start, dinners.opening(@dinner).salt.vector())
 
 pub fn Win.of(dinner: Dinner, laid: Setting) -> Win? {
   claim (result is not none)

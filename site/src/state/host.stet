@@ -32,6 +32,7 @@ pub live may_move_salt = @dinner?.may_move_salt else true
 pub live may_aim = @dinner?.may_aim else true
 
 tested claim if @dinner is some(dinner) { dinner.allows(@plan) and dinner.allows(@kept) }
+tested claim @may_move_salt or @laid.salt == @plan.salt.vector()
 
 // A saved plan could have been edited by hand into one that's refused.
 fn lay(wanted: Plan) -> Setting {
