@@ -1,6 +1,8 @@
 // Six dinners to make fair, each of which lets the host change only some things.
 import json { Json }
 import ./plan { Plan, Spot }
+import ./rim { Refusal }
+import ./setting { Setting }
 
 pub table Dinner | title: Str        | may_bend: Bool | may_move_salt: Bool | may_aim: Bool {
   supper         | "Supper for five" | false          | false               | true
@@ -52,4 +54,20 @@ pub fn Dinner.allows(self, plan: Plan) -> Bool {
   if @may_move_salt { fixed.salt = start.salt }
   if @may_aim { fixed.aim = start.aim }
   fixed == start
+}
+
+// Whether the rim has pushed salt that's meant to stay where it is.
+pub fn Dinner.is_unglued(self, laid: Setting) -> Bool {
+  not @may_move_salt and not laid.rim.surrounds(laid.plan.salt.vector(), rim.salt_margin)
+}
+
+// Fails with a `Refusal` if the plan's table can't be built, or else if it would push glued salt.
+pub fn Dinner.lay(self, plan: Plan) -> Setting {
+  claim if succeeds { identical(result, Setting.of(plan)) }
+  claim if succeeds and not @may_move_salt { identical(result.salt, plan.salt.vector()) }
+  claim if Setting.of(plan) succeeds { fails == @is_unglued(Setting.of(plan)) }
+
+  laid = Setting.of(plan)
+  if @is_unglued(laid) { fail Refusal { fault: :pushes_salt, at: plan.salt.vector() } }
+  laid
 }

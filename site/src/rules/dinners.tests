@@ -1,4 +1,3 @@
-import ./setting { Setting }
 import ./vector { Vector }
 import ./win { Win }
 
@@ -51,4 +50,21 @@ test "as its story says, hardly any aim from the middle of the long table is fai
       .filled_by(360, degree => laid.pass_salt(degree * 10).verdict)
       .count(each => each == :fair)
     <= 3
+}
+
+test "a fair shot from where the rim pushed the glued salt wins nothing" {
+  pushed = opening(:egg).pulled(4, Vector { y: -100.0 }, false)
+  expect is_fair(pushed) and Win.of(:egg, Setting.of(pushed)) is none
+  expect Dinner.egg.lay(pushed) fails Refusal { fault: :pushes_salt, .. }
+}
+
+test "an unsound rim is refused for its own fault, though it would push the glued salt too" {
+  flattened = opening(:egg).pulled(4, Vector { y: -265.0 }, true)
+  expect Dinner.egg.lay(flattened) fails Refusal { fault: :crosses_itself, .. }
+}
+
+test "the rim still pushes the salt at a dinner where it may be moved" {
+  at_waist = Plan { ..opening(:banquet), salt: Spot { y: 100 } }
+  laid = Dinner.banquet.lay(at_waist.pulled(4, Vector { y: -60.0 }, false))
+  expect laid.salt.y < 80.0
 }

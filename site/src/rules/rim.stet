@@ -24,7 +24,8 @@ pub fn Place.inward(self) -> Vector { @along.turned_right() }
 // Where a straight run meets the rim, and the direction in which the rim runs there.
 pub data Hit { at: Vector, rim: Angle }
 
-pub type Fault = crosses_itself | kinked | pinched | inside_out | too_large
+// The last of these is only a fault at a dinner where the salt may not be moved.
+pub type Fault = crosses_itself | kinked | pinched | inside_out | too_large | pushes_salt
 pub data Refusal { fault: Fault, at: Vector }
 
 // The marks are closely spaced points on the curves, for the jobs that don't need a curve's

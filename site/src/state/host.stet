@@ -34,6 +34,10 @@ pub live may_aim = @dinner?.may_aim else true
 tested claim if @dinner is some(dinner) { dinner.allows(@plan) and dinner.allows(@kept) }
 tested claim @may_move_salt or @laid.salt == @plan.salt.vector()
 
+fn build(wanted: Plan) -> Setting {
+  if @dinner is some(dinner) { dinner.lay(wanted) } else { Setting.of(wanted) }
+}
+
 // A saved plan could have been edited by hand into one that's refused.
 fn lay(wanted: Plan) -> Setting {
   Setting.of(wanted) catch _ {
@@ -70,7 +74,7 @@ pub fn try_out(wanted: Plan) {
   forget_refusal()
   if wanted == @plan or @dinner?.allows(wanted) == false { return }
 
-  @laid = Setting.of(wanted) catch why {
+  @laid = build(wanted) catch why {
     @refused = Refused { curves: shape.curves_through(wanted.knots()), why }
     return
   }

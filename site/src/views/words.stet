@@ -42,6 +42,7 @@ pub table reason(fault: Fault) -> Str {
   :pinched        => "The rim would run into itself."
   :inside_out     => "That would turn the table inside out."
   :too_large      => "That would leave no room for the chairs."
+  :pushes_salt    => "The rim would push the glued saltcellar."
 }
 
 fn visits(count: Int) -> Text { count.with_noun("visit", "visits") }
