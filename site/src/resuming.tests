@@ -1,8 +1,12 @@
 // Each dinner is kept in the browser, apart from the others and from the open table.
+import json
 import random
 import test_tabs { BrowserTab, css, open_tab, wait }
 import ./helpers { aim, counts, drag, is_at, pass_and_skip, rim_path }
 import ./rules/dinners { Dinner }
+import ./rules/history { History }
+import ./rules/plan { Plan }
+import ./rules/vector { Vector }
 
 with test_tabs
 
@@ -48,6 +52,111 @@ test "two tabs share a dinner, and a fair table wins nothing until the salt is p
   expect aim(first) == 8.0 and first.is_visible("0 of 6 made fair")
   pass_and_skip(first)
   expect counts(first) == [2, 2, 1, 2, 2] and second.is_visible("Supper for five, made fair")
+}
+
+test "a shot or a drag at one dinner isn't disturbed by another tab's work at the rest" {
+  (dining, busy) = (open_tab("/"), open_tab("/"))
+  go_to(dining, 5)
+  pass_and_skip(dining)
+  helpers.hold(dining, 0.0, -150.0)
+  for place in [0, open_table] {
+    go_to(busy, place)
+    make_change(busy, place)
+  }
+
+  expect dining.is_visible("36 of 36 bounces")
+  helpers.point(dining, 0.0, -200.0)
+  make_change(busy, open_table)
+  dining.pointer_up()
+  go_to(busy, 5)
+  expect is_at(dining, "Top handle", 0.0, -200.0) and is_at(busy, "Top handle", 0.0, -200.0)
+}
+
+test "a dinner that's been won is kept, and Next dinner picks up where that one was left" {
+  tab = open_tab("/")
+  go_to(tab, 1)
+  tab.click("Turn right 1°")
+  tab.click("Supper for five")
+  for _ in 0..4 { tab.click("Turn right 1°") }
+  pass_and_skip(tab)
+  tab.click("Next dinner")
+  expect aim(tab) == 129.0
+  tab.click("Supper for five, made fair")
+  expect aim(tab) == 8.0 and counts(tab).sum() == 0 and not tab.is_disabled("Undo")
+}
+
+test "a saved dinner that was edited or damaged gives way to its opening, and costs nothing else" {
+  tab = open_tab("/")
+  tab.click("Peanut")
+  tab.click("Six dinners")
+  for _ in 0..4 { tab.click("Turn right 1°") }
+  pass_and_skip(tab)
+  tab.click("The banquet")
+  tab.press_in(css("[aria-label='Top handle']"), "up")
+  tab.click("Match night")
+  tab.click("Turn right 1°")
+  saved = tab.stored(:local, "dinner-stadium") else panic("it wasn't saved")
+  tab.store(:local, "dinner-stadium", each(saved.replace(`"guests":7`, `"guests":2`), "nonsense"))
+  expect counts(tab).size == 7
+
+  tab.reload()
+  expect is_at(tab, "Right handle", 410.0, 0.0)
+  go_to(tab, 4)
+  expect counts(tab).size == 7 and aim(tab) == 60.0 and tab.is_disabled("Undo")
+  tab.click("Turn left 1°")
+  tab.click("The banquet")
+  expect is_at(tab, "Top handle", 0.0, -160.0) and tab.is_visible("1 of 6 made fair")
+  tab.click("Match night")
+  expect aim(tab) == 59.0
+}
+
+// The first crosses itself, and the second pushes the glued salt.
+fn unfit_egg(choice: Int) -> Plan {
+  dinners.opening(:egg).pulled(4, Vector { y: [-600.0, -100.0][choice] }, false)
+}
+
+test "a saved dinner whose table can't be laid gives way to its opening" {
+  tab = open_tab("/")
+  tab.store(:local, "dinner-egg", json.encode(History(unfit_egg(each(0, 1)))))
+  go_to(tab, 3)
+  expect is_at(tab, "Bottom handle", -65.0, 265.0) and tab.is_disabled("Undo")
+}
+
+test "Undo can't reach a table that can't be laid, and loses no other on the way" {
+  var saved = History(dinners.opening(:egg).pulled(4, Vector { y: -10.0 }, false))
+  saved.go(:keep(unfit_egg(each(0, 1))))
+  saved.go(:keep(dinners.opening(:egg).pulled(4, Vector { y: -30.0 }, false)))
+  tab = open_tab("/")
+  tab.store(:local, "dinner-egg", json.encode(saved))
+  go_to(tab, 3)
+  for (button, y) in [("Undo", 265.0), ("Undo", 255.0), ("Redo", 265.0), ("Redo", 235.0)] {
+    tab.click(button)
+    expect is_at(tab, "Bottom handle", -65.0, y)
+  }
+}
+
+test "a browser from before dinners were kept has its table, its Undo and its wins" {
+  tab = open_tab("/")
+  egg = `{"shape":"egg","salt":{},"aim":350,"guests":3,"reach":50,"bounces":12}`
+  turned = egg.replace("350", "360")
+  tab.store(
+    :local,
+    "open-table",
+    `{"stet_version":2,"earlier":[` + egg + `],"plan":` + turned + `,"later":[]}`,
+  )
+  tab.store(:local, "fair-dinners", `["banquet"]`)
+  tab.reload()
+  expect aim(tab) == 36.0
+  tab.click("Undo")
+  expect aim(tab) == 35.0
+  for place in 0..5 {
+    go_to(tab, place)
+    expect_to_show(tab, place, Row {})
+  }
+
+  tab.click("The banquet, made fair")
+  expect_to_show(tab, 5, Row {})
+  expect tab.is_visible("1 of 6 made fair")
 }
 
 // A table's model is each number of changes that it has stood at, in order, and which is on show.

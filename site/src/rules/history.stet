@@ -22,7 +22,14 @@ pub fn History.new(plan: Plan) -> History { History { plan } }
 pub fn History.can_undo(self) -> Bool { not @earlier.is_empty() }
 pub fn History.can_redo(self) -> Bool { not @later.is_empty() }
 
-spec fn History.all(self) -> List<Plan> { @earlier + [@plan] + @later }
+pub spec fn History.all(self) -> List<Plan> { @earlier + [@plan] + @later }
+
+pub fn History.holds_only(self, is_fit: fn(Plan) -> Bool) -> Bool {
+  @earlier.all(is_fit) and is_fit(@plan) and @later.all(is_fit)
+}
+
+// Puts another plan in place of the current one, which isn't a step.
+pub fn History.overwrite(edit self, plan: Plan) { @plan = plan }
 
 pub fn History.go(edit self, step: Step) {
   // Undo and Redo lose no table, and only move one place along the row of them.

@@ -2,7 +2,7 @@
 // kept.
 import ../rules/curve { Curve }
 import ../rules/dinners { Dinner }
-import ../rules/history { History, Step }
+import ../rules/history { Step }
 import ../rules/plan { Plan }
 import ../rules/rim { Refusal }
 import ../rules/setting { Setting }
@@ -16,13 +16,10 @@ pub data Refused { curves: List<Curve>, why: Refusal }
 // This is none at the open table, where anything may be changed.
 pub var dinner: Dinner? = none
 
-// A dinner's history lasts only until the host leaves it.
-var dinner_history = History(first_plan)
-
 pub var laid = lay(progress.open_table.plan)
 pub var refused: Refused? = none
 
-pub live history = if @dinner is none { progress.open_table } else { @dinner_history }
+pub live history = if @dinner is some(dinner) { progress.history_of(dinner) } else { progress.open_table }
 pub live kept = @history.plan
 pub live plan = @laid.plan
 pub live outcome = @laid.pass_salt(@plan.aim)
@@ -47,19 +44,14 @@ fn lay(wanted: Plan) -> Setting {
 
 pub fn open_table() { begin(none) }
 
-// There's one open table, so every tab that's at it shows the same one.
-pub fn follow_other_tab() {
-  if @dinner is none { open_table() }
+// There's one of each table, so every tab that's at it shows the same one.
+pub fn follow_other_tab(changed: Dinner?) {
+  if @dinner == changed { begin(changed) }
 }
 
 // Choosing the current dinner starts it over, which can be undone.
 pub fn open_dinner(chosen: Dinner) {
-  if @dinner == chosen {
-    change(dinners.opening(chosen))
-  } else {
-    @dinner_history = History(dinners.opening(chosen))
-    begin(chosen)
-  }
+  if @dinner == chosen { change(dinners.opening(chosen)) } else { begin(chosen) }
 }
 
 fn begin(chosen: Dinner?) {
@@ -84,11 +76,7 @@ pub fn try_out(wanted: Plan) {
 
 pub fn keep() {
   if @refused is not none { forget_refusal_soon() }
-  if @plan != @kept { record(:keep(@plan)) }
-}
-
-fn record(step: Step) {
-  if @dinner is none { progress.save_step(step) } else { @dinner_history.go(step) }
+  if @plan != @kept { progress.save_step(@dinner, :keep(@plan)) }
 }
 
 pub fn change(wanted: Plan) {
@@ -102,7 +90,7 @@ pub fn undo_change() { retrace(:undo) }
 pub fn redo_change() { retrace(:redo) }
 
 fn retrace(step: Step) {
-  record(step)
+  progress.save_step(@dinner, step)
   try_out(@kept)
 }
 

@@ -1,9 +1,10 @@
-// What's remembered between visits: the open table with its history, and which dinners have been
-// made fair.
+// What's remembered between visits: each table with its history, and which dinners have been made
+// fair.
 import storage
 import ../rules/dinners { Dinner }
 import ../rules/history { History, Step }
 import ../rules/plan { Plan, Spot }
+import ../rules/resume
 import ../rules/win { Win }
 import ./host
 
@@ -17,20 +18,50 @@ pub const first_plan = Plan {
 }
 
 live saved_table =
-  storage.slot<History?>("open-table", none, on.outside_change: host.follow_other_tab())
+  storage.slot<History?>("open-table", none, on.outside_change: host.follow_other_tab(none))
+
+// Each dinner has its own key, so that neither damage nor a save in another tab can cost a second.
+live supper = storage.slot<History?>("dinner-supper", none, on.outside_change: host.follow_other_tab(:supper))
+live corners = storage.slot<History?>("dinner-corners", none, on.outside_change: host.follow_other_tab(:corners))
+live long = storage.slot<History?>("dinner-long", none, on.outside_change: host.follow_other_tab(:long))
+live egg = storage.slot<History?>("dinner-egg", none, on.outside_change: host.follow_other_tab(:egg))
+live stadium = storage.slot<History?>("dinner-stadium", none, on.outside_change: host.follow_other_tab(:stadium))
+live banquet = storage.slot<History?>("dinner-banquet", none, on.outside_change: host.follow_other_tab(:banquet))
 
 live saved_dinners = storage.slot("fair-dinners", List<Dinner>())
 
 pub live open_table = @saved_table.value else History(first_plan)
 pub live fair_dinners = @saved_dinners.value
 
-// This adds to whatever is saved by now, so it can't wipe out another tab's work.
-pub fn save_step(step: Step) {
-  @saved_table.change(saved => {
-    var latest = saved else History(first_plan)
-    latest.go(step)
-    saved = latest
-  })
+pub fn history_of(dinner: Dinner) -> History {
+  saved = match dinner {
+    :supper => @supper.value
+    :corners => @corners.value
+    :long => @long.value
+    :egg => @egg.value
+    :stadium => @stadium.value
+    :banquet => @banquet.value
+  }
+
+  resume.history_of(dinner, saved)
+}
+
+// This adds to whatever is saved by now, so it can't wipe out another tab's work. The dinner is
+// none for the open table.
+pub fn save_step(dinner: Dinner?, step: Step) {
+  match dinner {
+    none => @saved_table.change(saved => {
+      var latest = saved else History(first_plan)
+      latest.go(step)
+      saved = latest
+    })
+    some(:supper) => @supper.change(it => it = resume.after_step(:supper, it, step))
+    some(:corners) => @corners.change(it => it = resume.after_step(:corners, it, step))
+    some(:long) => @long.change(it => it = resume.after_step(:long, it, step))
+    some(:egg) => @egg.change(it => it = resume.after_step(:egg, it, step))
+    some(:stadium) => @stadium.change(it => it = resume.after_step(:stadium, it, step))
+    some(:banquet) => @banquet.change(it => it = resume.after_step(:banquet, it, step))
+  }
 }
 
 pub fn note_fair(win: Win) { @saved_dinners.change(it => win.add_to(edit it)) }
