@@ -113,3 +113,23 @@ test "the stadium can be made shorter by its end" {
   drag(tab, (400.0, 0.0), (230.0, 0.0))
   expect news(tab)[0] == "Take aim" and is_at(tab, "Right handle", 230.0, 0.0)
 }
+
+const crooked_drags: List<(Text, Bool, List<(F64, F64)>)> = [
+  ("Right handle", false, [(400.0, 0.0), (190.0, 3.0)]),
+  ("Right handle", false, [(400.0, 0.0), (300.0, 8.0), (190.0, 8.0)]),
+  ("Right handle", true, [(400.0, 0.0), (270.0, 3.0)]),
+  ("Upper right handle", false, [(170.0, -230.0), (60.0, -227.0)]),
+]
+
+test "the stadium can be made shorter by a hand that isn't quite level" {
+  (label, is_mirrored, stops) = crooked_drags[each(0..4)]
+  tab = open_tab("/")
+  tab.click("Stadium")
+  if is_mirrored { tab.click("Mirror my pulls") }
+  for i in 1..stops.size {
+    drag(tab, stops[i - 1], stops[i])
+    handle = helpers.position(tab, css("[aria-label='{label}']"))
+    expect news(tab)[0] == "Take aim" and tab.count(css(".refused")) == 0
+    expect (handle.x - stops[i].0).hypot(handle.y - stops[i].1) <= 10.0
+  }
+}
