@@ -133,3 +133,10 @@ test "the stadium can be made shorter by a hand that isn't quite level" {
     expect (handle.x - stops[i].0).hypot(handle.y - stops[i].1) <= 10.0
   }
 }
+
+test "an arrow key is followed exactly, so it's told when a short stadium can't take a step" {
+  tab = open_tab("/?table=stadium_0_3_60_12_0_0_0_0_0_0_-210" + "_0".repeat(11))
+  tab.press_in(css("[aria-label='Right handle']"), "down")
+  expect news(tab) == ["The carpenter refuses", "The rim can't bend that sharply."]
+  expect is_at(tab, "Right handle", 190.0, 0.0)
+}

@@ -6,6 +6,9 @@ import ./setting { Setting }
 import ./shape { Handle, handle_count }
 import ./vector { Vector }
 
+// How far above or below level a slide along the stadium may end.
+const wobble = 10
+
 pub type Grip = handle(Handle) | salt | aim
 
 // A press takes the nearest loose piece within `slack` of it. Anywhere else on the table, it aims.
@@ -30,7 +33,46 @@ pub fn Grip.position(self, laid: Setting) -> Vector {
 }
 
 // The plan after a drag from one point to another, which began with the table laid as `before`.
+// A short side of a stadium has no room for even a slight step. So if a slide that's nearly level
+// would be refused, it's taken as level.
 pub fn Grip.dragged(self, before: Setting, from: Vector, to: Vector, is_mirrored: Bool) -> Plan {
+  // A table that can be built is never swapped for another, and nor is any shape but a stadium.
+  spec asked = @moved(before, from, to, is_mirrored)
+  claim if can_build(asked) or asked.shape != :stadium { result == asked }
+  claim result == asked or can_build(result)
+
+  exact = @moved(before, from, to, is_mirrored)
+  :handle(handle) = self else return exact
+  if exact.shape != :stadium or can_build(exact) { return exact }
+
+  // Earlier slides may have left other handles a little off level too.
+  level = exact.pulled(handle, Vector { y: -F64(exact.pulls[handle].y) }, is_mirrored)
+  for plan in [level, without_wobbles(level)] {
+    // A handle that was grasped off center isn't quite under the pointer, so either will do.
+    landing = plan.knots()[handle].at.y
+    is_near =
+      [to.y, exact.knots()[handle].at.y].any(y => (y - landing).abs().round() <= F64(wobble))
+    if is_near and can_build(plan) { return plan }
+  }
+
+  exact
+}
+
+fn without_wobbles(take plan: Plan) -> Plan {
+  for edit pull in plan.pulls {
+    if pull.y.abs() <= wobble { pull.y = 0 }
+  }
+
+  plan
+}
+
+fn can_build(plan: Plan) -> Bool {
+  _ = Setting.of(plan) catch _ { return false }
+  true
+}
+
+// The plan after a move that's followed exactly, as one by the arrow keys is.
+pub fn Grip.moved(self, before: Setting, from: Vector, to: Vector, is_mirrored: Bool) -> Plan {
   start = @position(before)
   match self {
     :aim => aimed_at(before, to)

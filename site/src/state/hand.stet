@@ -62,7 +62,7 @@ pub fn interrupt(pointer: Int) {
 }
 
 pub fn nudge(grip: Grip, by: Vector) {
-  host.change(grip.dragged(host.laid, Vector {}, by, @is_mirrored))
+  host.change(grip.moved(host.laid, Vector {}, by, @is_mirrored))
 }
 
 // A button that's let go in another window may never be reported.
