@@ -69,3 +69,28 @@ test "the table that a link replaced can still be had after the tab is closed" {
   next_day.click("Undo")
   expect is_at(next_day, "Right handle", 410.0, 0.0) and counts(next_day).size == 6
 }
+
+// The address that's copied for the round table, with its upper left handle pulled 40 down.
+fn copied_address() -> Text {
+  tab = open_tab("/", browser: "sender")
+  tab.click("Round")
+  for _ in 0..4 {
+    tab.press_in(css("[aria-label='Upper left handle']"), "down")
+  }
+
+  tab.click("Copy a link to this table")
+  "/?{(tab.copied() else "").cut('?').1 else ""}"
+}
+
+test "a link that has lost its last character, or all of its table, is damaged and changes nothing" {
+  address = copied_address()
+  tab = open_tab(each(address.first_bytes(address.size - 1), "/?table="))
+  expect tab.is_visible("That link is damaged, so here's your own table.")
+  expect is_at(tab, "Right handle", 400.0, 0.0) and tab.is_disabled("Undo")
+}
+
+test "the whole link opens, and so does one that was copied before links had an ending" {
+  older = "/?table=round_820_6_90_48_-40_150_0_0_0_0_0_0_0_0_0_0_0_0_0_0_0_40"
+  tab = open_tab(each(copied_address(), older))
+  expect is_at(tab, "Upper left handle", -205.0, -165.0)
+}
