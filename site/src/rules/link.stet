@@ -35,6 +35,11 @@ fn read_spot(x: Str, y: Str) -> Spot? {
 
 test "a plan reads back from its link" (plan: Plan) { expect read(write(plan)) == plan }
 
+test "no link can be read if it's cut anywhere" (plan: Plan) {
+  text = write(plan)
+  for size in 0..text.size { expect read(text.first_bytes(size)) is none }
+}
+
 test "a link that's cut short or out of range isn't read" {
   good = "egg_820_6_90_48_-40_150" + "_0".repeat(16)
   expect read(good) is not none
