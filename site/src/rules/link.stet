@@ -1,16 +1,27 @@
-// A plan as a short piece of text, for an address such as "?table=egg_820_6_90_48_-40_150_0_0…".
+// A plan as a short piece of text, for an address such as "?table=v2_egg_820_6_90_48_-40_…_end".
 import ./plan { Aim, ArmLength, BounceCount, Coordinate, GuestCount, Plan, Spot }
 import ./shape { Shape, handle_count }
 
+// The ending shows that a link is whole. Older links have neither mark, so without the beginning a
+// link that had lost its ending would pass for one of those.
+const beginning = "v2_"
+const ending = "_end"
+
 pub fn write(plan: Plan) -> Text {
-  var text = "{plan.shape.name}_{plan.aim}_{plan.guests}_{plan.reach}_{plan.bounces}"
+  var text = "{beginning}{plan.shape.name}_{plan.aim}_{plan.guests}_{plan.reach}_{plan.bounces}"
   text.add("_{plan.salt.x}_{plan.salt.y}")
   for pull in plan.pulls { text.add("_{pull.x}_{pull.y}") }
-  text
+  text + ending
 }
 
 pub fn read(text: Str) -> Plan? {
-  parts = text.split('_').list()
+  fields = if text.strip_prefix(beginning) is some(rest) {
+    try rest.strip_suffix(ending)
+  } else {
+    text
+  }
+
+  parts = fields.split('_').list()
   if parts.size != 7 + 2 * handle_count { return none }
 
   var plan = Plan {
