@@ -1,0 +1,42 @@
+// Measures the page in Chromium, for things that cover each other or are off the screen.
+import test_tabs { BoundingBox, BrowserTab, css, open_tab, wait }
+import ./helpers { drag }
+import ./rules/vector { Vector }
+
+with test_tabs
+
+fn middle(box: BoundingBox) -> Vector {
+  Vector { x: box.x + box.width / 2.0, y: box.y + box.height / 2.0 }
+}
+
+fn expect_names_to_cover_nothing(tab: BrowserTab) {
+  // The counts pop as they appear.
+  wait(1s)
+  (names, counts) =
+    (tab.bounding_boxes(css(".guest .name")), tab.bounding_boxes(css(".guest .count")))
+  expect names.size == 12 and counts.size == 12
+  for seat, name in names {
+    expect not (names[..seat] + counts).any(other => name.overlaps(other))
+  }
+}
+
+test "at a narrow waist, each name can be read beside its own guest" {
+  tab = open_tab("/")
+  tab.click("Six dinners")
+  tab.click("The banquet")
+  tab.click("Mirror my pulls")
+  drag(tab, (0.0, -150.0), (0.0, -40.0))
+  tab.resize(each(1280, 390), 800)
+  expect_names_to_cover_nothing(tab)
+
+  faces = tab.bounding_boxes(css(".guest .face > circle"))
+  for seat, name in tab.bounding_boxes(css(".guest .name")) {
+    distance = middle(name).distance_to(middle(faces[seat]))
+    expect distance < 1.6 * faces[seat].width
+    for other, face in faces {
+      if other != seat {
+        expect not name.overlaps(face) and middle(name).distance_to(middle(face)) > distance
+      }
+    }
+  }
+}
