@@ -1,6 +1,10 @@
 // Measures the page in Chromium, for things that cover each other or are off the screen.
 import test_tabs { BoundingBox, BrowserTab, css, open_tab, wait }
 import ./helpers { drag }
+import ./rules/link
+import ./rules/plan { Plan }
+import ./rules/samples
+import ./rules/shape { Shape }
 import ./rules/vector { Vector }
 
 with test_tabs
@@ -38,5 +42,16 @@ test "at a narrow waist, each name can be read beside its own guest" {
         expect not name.overlaps(face) and middle(name).distance_to(middle(face)) > distance
       }
     }
+  }
+}
+
+test "however the table is bent, no name covers a name or a count" {
+  set_time_limit(3m)
+  tab = open_tab("/")
+  tab.resize(each(1280, 390), 800)
+  waists = [60.0, 90.0, 130.0].map(y => samples.unbent(:peanut).pulled(0, Vector { y }, true))
+  for plan in waists + Shape.all.map(start => samples.bent(start, 1)) {
+    tab.visit("/?table={link.write(Plan { ..plan, guests: 12 })}")
+    expect_names_to_cover_nothing(tab)
   }
 }
