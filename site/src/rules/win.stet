@@ -11,7 +11,9 @@ pub type Win { pub readonly dinner: Dinner, laid: Setting }
 
 pub fn Win.of(dinner: Dinner, laid: Setting) -> Win? {
   claim (result is not none)
-    == (dinner.allows(laid.plan) and not dinner.is_unglued(laid) and laid.pass_salt(laid.plan.aim).verdict is :fair)
+    == (dinner.allows(laid.plan)
+      and not dinner.is_unglued(laid)
+      and laid.pass_salt(laid.plan.aim).verdict is :fair)
   claim if result is some(win) { win.dinner == dinner and identical(win.laid, laid) }
 
   if not dinner.allows(laid.plan) or dinner.is_unglued(laid) { return none }

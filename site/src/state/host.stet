@@ -19,7 +19,12 @@ pub var dinner: Dinner? = none
 pub var laid = lay(progress.open_table.plan)
 pub var refused: Refused? = none
 
-pub live history = if @dinner is some(dinner) { progress.history_of(dinner) } else { progress.open_table }
+pub live history = if @dinner is some(dinner) {
+  progress.history_of(dinner)
+} else {
+  progress.open_table
+}
+
 pub live kept = @history.plan
 pub live plan = @laid.plan
 pub live outcome = @laid.pass_salt(@plan.aim)

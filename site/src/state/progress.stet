@@ -21,12 +21,23 @@ live saved_table =
   storage.slot<History?>("open-table", none, on.outside_change: host.follow_other_tab(none))
 
 // Each dinner has its own key, so that neither damage nor a save in another tab can cost a second.
-live supper = storage.slot<History?>("dinner-supper", none, on.outside_change: host.follow_other_tab(:supper))
-live corners = storage.slot<History?>("dinner-corners", none, on.outside_change: host.follow_other_tab(:corners))
-live long = storage.slot<History?>("dinner-long", none, on.outside_change: host.follow_other_tab(:long))
-live egg = storage.slot<History?>("dinner-egg", none, on.outside_change: host.follow_other_tab(:egg))
-live stadium = storage.slot<History?>("dinner-stadium", none, on.outside_change: host.follow_other_tab(:stadium))
-live banquet = storage.slot<History?>("dinner-banquet", none, on.outside_change: host.follow_other_tab(:banquet))
+live supper =
+  storage.slot<History?>("dinner-supper", none, on.outside_change: host.follow_other_tab(:supper))
+
+live corners =
+  storage.slot<History?>("dinner-corners", none, on.outside_change: host.follow_other_tab(:corners))
+
+live long =
+  storage.slot<History?>("dinner-long", none, on.outside_change: host.follow_other_tab(:long))
+
+live egg =
+  storage.slot<History?>("dinner-egg", none, on.outside_change: host.follow_other_tab(:egg))
+
+live stadium =
+  storage.slot<History?>("dinner-stadium", none, on.outside_change: host.follow_other_tab(:stadium))
+
+live banquet =
+  storage.slot<History?>("dinner-banquet", none, on.outside_change: host.follow_other_tab(:banquet))
 
 live saved_dinners = storage.slot("fair-dinners", List<Dinner>())
 
