@@ -7,6 +7,7 @@
 
 .delighted .mouth { fill: #fff; stroke-linejoin: round; }
 
+/* labels.stet leaves room for a name and a count at the largest --detail. */
 text { text-anchor: middle; dominant-baseline: central; }
 .name { fill: currentColor; font: italic calc(13px + 8px * var(--detail)) var(--font-heading); }
 

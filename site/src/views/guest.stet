@@ -4,6 +4,7 @@ import ../rules/guests { Guest, Haircut }
 import ../rules/rim { Place }
 import ../rules/vector { Vector }
 import ./drawing
+import ./labels
 
 pub table Mood | mouth: Str {
   waiting      | "M -5 11 q 5 2 10 0"
@@ -20,13 +21,17 @@ table hair_path(haircut: Haircut) -> Str {
 }
 
 // The shoulders turn to face the table, but the head stays upright so that its face can be read.
-pub view Diner(seat: Int, place: Place, watching: Vector, mood: Mood, visits: Int) {
+pub view Diner(
+  seat: Int,
+  place: Place,
+  name_at: Vector,
+  watching: Vector,
+  mood: Mood,
+  visits: Int,
+) {
   live guest = Guest.at(seat)
-  live head = place.at - place.inward() * 58.0
+  live head = labels.head_at(place)
   live facing = F64(angle.of(place.inward())) / F64(angle.degree)
-
-  // The name goes behind the guest, and needs more room at the table's ends, where it's side on.
-  live name_at = place.inward() * -(49.0 + 13.0 * place.along.y.abs())
 
   <g class="guest {mood.name}" transform={drawing.move_to(@head)} style.color={@guest.color}>
     <g transform="rotate({@facing.to_fixed(1)})">
@@ -36,8 +41,8 @@ pub view Diner(seat: Int, place: Place, watching: Vector, mood: Mood, visits: In
       <circle cx="20" cy="-49" r="7" fill={@guest.skin}/>
     </g>
     <Face guest={@guest} gaze={(watching - @head).with_length(2.6)} mood={mood}/>
-    <text class="name" transform={drawing.move_to(@name_at)}>{@guest.label}</text>
-    <g transform={drawing.move_to(place.along * 62.0 + place.inward() * 6.0)}>
+    <text class="name" transform={drawing.move_to(name_at - @head)}>{@guest.label}</text>
+    <g transform={drawing.move_to(labels.count_at(place) - @head)}>
       // A new key starts the badge's pop again at each visit.
       <g class="count" key={visits}>
         <circle r="19"/>

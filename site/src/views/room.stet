@@ -8,9 +8,12 @@ import ../state/host
 import ../state/playback
 import ./drawing
 import ./guest { Diner, Mood }
+import ./labels
 import ./pieces { Handles, Saltcellar }
 
 pub view Room() {
+  live names_at = labels.names_at(host.laid.seats)
+
   <svg
     class="room"
     class.may-aim={host.may_aim}
@@ -32,6 +35,7 @@ pub view Room() {
       <Diner
         seat={seat}
         place={place}
+        name_at={@names_at[seat]}
         watching={playback.salt}
         mood={mood_of(seat)}
         visits={playback.counts.get(seat) else 0}
