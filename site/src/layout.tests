@@ -1,6 +1,6 @@
 // Measures the page in Chromium, for things that cover each other or are off the screen.
 import test_tabs { BoundingBox, BrowserTab, css, open_tab, wait }
-import ./helpers { drag }
+import ./helpers { drag, pass_and_skip }
 import ./rules/link
 import ./rules/plan { Plan }
 import ./rules/samples
@@ -54,4 +54,31 @@ test "however the table is bent, no name covers a name or a count" {
     tab.visit("/?table={link.write(Plan { ..plan, guests: 12 })}")
     expect_names_to_cover_nothing(tab)
   }
+}
+
+fn expect_to_be_in_view(tab: BrowserTab, width: Int, height: Int) {
+  wait(1s)
+  boxes =
+    tab.bounding_boxes(css(".cloth, .guest, .guest .name, .count, .news > *, .announcer button"))
+  expect boxes.size >= 4 + 3 * tab.count(css(".guest"))
+  for box in boxes {
+    expect box.width > 0.0 and box.x >= 0.0 and box.x + box.width <= F64(width)
+    expect box.y >= 0.0 and box.y + box.height <= F64(height)
+  }
+
+  expect not tab.bounding_box(css(".room")).overlaps(tab.bounding_box(css(".announcer")))
+  expect not tab.overflows_horizontally(css("html"))
+}
+
+test "on a phone held sideways, the guests, the verdict and the main button are in view together" {
+  tab = open_tab("/")
+  tab.resize(844, 390)
+  if each(false, true) {
+    tab.click("Six dinners")
+    tab.click("The banquet")
+  }
+
+  expect_to_be_in_view(tab, 844, 390)
+  pass_and_skip(tab)
+  expect_to_be_in_view(tab, 844, 390)
 }
