@@ -82,3 +82,20 @@ test "on a phone held sideways, the guests, the verdict and the main button are 
   pass_and_skip(tab)
   expect_to_be_in_view(tab, 844, 390)
 }
+
+test "so they are in any wide window, with the tallest table, the longest verdict or both buttons" {
+  set_time_limit(3m)
+  (width, height) =
+    each((568, 320), (667, 375), (844, 330), (932, 430), (1024, 500), (1024, 600), (1280, 800))
+  tab = open_tab("/?table=round_150_12_40_12_0_0" + "_0".repeat(16))
+  tab.resize(width, height)
+  pass_and_skip(tab)
+  expect tab.has_text(css(".news"), "The salt never reached Bo, Cleo, Dev, Edie, Finn, Hana")
+  expect_to_be_in_view(tab, width, height)
+
+  tab.click("Six dinners")
+  for _ in 0..4 { tab.click("Turn right 1°") }
+  pass_and_skip(tab)
+  expect tab.is_visible("Next dinner")
+  expect_to_be_in_view(tab, width, height)
+}
