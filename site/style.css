@@ -88,3 +88,32 @@ aside h2 { margin: 0; font-size: 1.2rem; font-weight: 500; color: var(--cream); 
   .toolbar button { width: min(2.2rem, 8.6vw); min-width: 0; padding: 0; }
   .stage { width: auto; margin-inline: -0.75rem; }
 }
+
+/* On a phone held sideways the picture gets the whole height, and only the panels beside it scroll. */
+@media (max-height: 34rem) and (min-aspect-ratio: 3 / 2) {
+  :root { --detail: 1.6; }
+
+  .page {
+    grid-template:
+      "stage header" auto
+      "stage aside" minmax(0, 1fr)
+      "stage announcer" auto
+      / minmax(0, calc(100dvh * 1160 / 860)) minmax(18.5rem, 1fr);
+    gap: 0.4rem 0.25rem;
+    height: 100dvh;
+    padding: 0 0.5rem 0 0;
+  }
+
+  main { display: contents; }
+  .stage { grid-area: stage; width: 100%; margin: auto; }
+
+  h1 { font-size: 1.2rem; white-space: nowrap; }
+  .page > header { grid-template: "title tools" "hint hint" / 1fr auto; gap: 0; }
+  .page > header p { min-height: 0; font-size: 0.75rem; line-height: 1.25; }
+  .toolbar button { width: 1.9rem; min-width: 0; padding: 0; }
+
+  aside { width: 100%; overflow-y: auto; }
+
+  /* In their usual corner, toasts would cover the main button. */
+  .toasts { --toasts-inset: 2.25rem 0.5rem auto auto; max-width: 18.5rem; }
+}

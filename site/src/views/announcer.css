@@ -27,3 +27,22 @@ button { flex: none; min-height: 2.9rem; font-size: 1rem; font-weight: 600; }
   .news { order: 2; min-height: 4.4rem; text-align: center; }
   .next { order: 1; }
 }
+
+/* On a phone held sideways this is in the corner, and its words grow upward from the buttons. */
+@media (max-height: 34rem) and (min-aspect-ratio: 3 / 2) {
+  .announcer {
+    grid-area: announcer;
+    flex-flow: row wrap;
+    gap: 0.4rem;
+    width: 100%;
+    margin: 0 0 0.5rem;
+    padding: 0.5rem;
+  }
+
+  .news, .next { order: 0; }
+  .news { flex-basis: 100%; min-height: 0; text-align: center; }
+  h2 { margin: 0; font-size: 1.1rem; }
+  p { font-size: 0.8rem; line-height: 1.25; }
+  button { flex: 1; min-height: 2.5rem; padding-inline: 0.5rem; font-size: 0.9rem; }
+  .primary { min-width: 0; }
+}
