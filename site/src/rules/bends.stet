@@ -1,0 +1,75 @@
+// The bends that the carpenter tries, and the pegs that mark the fair ones.
+import ./dinners { Dinner }
+import ./plan { Plan, Spot }
+import ./setting { Setting }
+import ./shape { Handle }
+import ./vector { Vector }
+
+const spacing = 10
+const farthest = 100
+
+// Where a handle is moved to, from where it stands.
+const offsets = all_offsets()
+
+fn all_offsets() -> List<Spot> {
+  var all = List<Spot>()
+  for y in -farthest..=farthest by spacing {
+    for x in -farthest..=farthest by spacing {
+      if 0 < x * x + y * y <= farthest * farthest { all.push(Spot { x, y }) }
+    }
+  }
+
+  all
+}
+
+// All that his answer depends on. The dinner is none at the open table.
+pub data Question { dinner: Dinner?, plan: Plan, is_mirrored: Bool }
+
+// A fair bend. `plan` is the table after it, and `at` is where the handle lands.
+pub type Peg {
+  pub readonly question: Question,
+  pub readonly handle: Handle,
+  pub readonly by: Spot,
+  pub readonly plan: Plan,
+  pub readonly at: Vector,
+}
+  claim @plan == @question.plan.pulled(@handle, @by.vector(), @question.is_mirrored)
+  claim is_accepted_and_fair(@question.dinner, @plan)
+  claim identical(@at, @plan.knots()[@handle].at)
+
+spec fn is_accepted_and_fair(dinner: Dinner?, plan: Plan) -> Bool {
+  laid = Setting.of(plan) catch _ { return false }
+  laid.pass_salt(plan.aim).verdict is :fair
+    and if dinner is some(rules) { rules.allows(plan) and not rules.is_unglued(laid) }
+}
+
+fn Peg.of(question: Question, handle: Handle, by: Spot) -> Peg? {
+  spec bent = question.plan.pulled(handle, by.vector(), question.is_mirrored)
+  claim (result is not none) == is_accepted_and_fair(question.dinner, bent)
+  claim if result is some(peg) {
+    peg.question == question and peg.handle == handle and peg.by == by
+  }
+
+  plan = question.plan.pulled(handle, by.vector(), question.is_mirrored)
+  laid = Setting.of(plan) catch _ { return none }
+  if question.dinner is some(dinner) and (not dinner.allows(plan) or dinner.is_unglued(laid)) {
+    return none
+  }
+
+  if laid.pass_salt(plan.aim).verdict is not :fair { return none }
+  Peg { question, handle, by, plan, at: laid.knots[handle].at }
+}
+
+// Tries every bend of one handle.
+pub fn Question.pegs_of(self, handle: Handle) -> List<Peg> {
+  offsets.filter_map(by => Peg.of(self, handle, by))
+}
+
+// The peg of the shortest bend.
+pub fn smallest(pegs: [Peg]) -> Peg? { pegs.min_by(peg => peg.rank_from(Spot {})) }
+
+// The nearest peg comes first. Ties go to the first handle, then the higher peg, then the left one.
+fn Peg.rank_from(self, by: Spot) -> (Int, Int, Int, Int) {
+  (across, down) = (@by.x - by.x, @by.y - by.y)
+  (across * across + down * down, @handle, @by.y, @by.x)
+}
