@@ -4,7 +4,7 @@ import ./state/commands
 import ./state/host
 import ./state/progress
 import ./state/sharing
-import ./views/advice { Advice, ButlerSwitch }
+import ./views/advice { Advice, ButlerSwitch, CarpenterAdvice, CarpenterSwitch }
 import ./views/announcer { Announcer }
 import ./views/controls { AimButtons, MirrorSwitch }
 import ./views/help { Help }
@@ -43,8 +43,10 @@ view Page() {
       <Menu/>
       <section aria-label="Your shot">
         <AimButtons/>
-        <div class="switches"><MirrorSwitch/><ButlerSwitch/></div>
+        <MirrorSwitch/>
+        <div class="switches"><ButlerSwitch/><CarpenterSwitch/></div>
         <Advice/>
+        <CarpenterAdvice/>
       </section>
       <Tally/>
     </aside>

@@ -1,5 +1,5 @@
 // Ways to read the page back, which the page tests share.
-import test_tabs { BrowserTab, css }
+import test_tabs { BrowserTab, becomes_true, css }
 import ./rules/vector { Vector }
 
 pub fn news(tab: BrowserTab) -> List<Text> { tab.texts(css(".news > *")) }
@@ -65,4 +65,17 @@ pub fn drag(tab: BrowserTab, from: (F64, F64), to: (F64, F64)) {
   hold(tab, from.0, from.1)
   point(tab, to.0, to.1)
   tab.pointer_up()
+}
+
+pub fn carpenter_says(tab: BrowserTab) -> Text { tab.texts(css(".carpenter p")).join("") }
+
+// What the carpenter says once he has finished.
+pub fn answer(tab: BrowserTab) -> Text {
+  expect becomes_true(5s, () => carpenter_says(tab) != "He's trying every bend…")
+  carpenter_says(tab)
+}
+
+pub fn ask_carpenter(tab: BrowserTab) -> Text {
+  tab.click("Ask the carpenter")
+  answer(tab)
 }

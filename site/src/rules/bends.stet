@@ -9,7 +9,7 @@ const spacing = 10
 const farthest = 100
 
 // Where a handle is moved to, from where it stands.
-const offsets = all_offsets()
+pub const offsets = all_offsets()
 
 fn all_offsets() -> List<Spot> {
   var all = List<Spot>()
@@ -60,9 +60,11 @@ fn Peg.of(question: Question, handle: Handle, by: Spot) -> Peg? {
   Peg { question, handle, by, plan, at: laid.knots[handle].at }
 }
 
-// Tries every bend of one handle.
-pub fn Question.pegs_of(self, handle: Handle) -> List<Peg> {
-  offsets.filter_map(by => Peg.of(self, handle, by))
+pub fn Question.is_fair_unbent(self) -> Bool { Peg.of(self, 0, Spot {}) is not none }
+
+// The fair ones among these bends of one handle.
+pub fn Question.pegs_of(self, handle: Handle, tried: [Spot]) -> List<Peg> {
+  tried.filter_map(by => Peg.of(self, handle, by))
 }
 
 // The peg of the shortest bend.

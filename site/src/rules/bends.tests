@@ -11,7 +11,7 @@ const opening = Plan {
 
 fn all_pegs(dinner: Dinner?, plan: Plan, is_mirrored: Bool = false) -> List<Peg> {
   question = Question { dinner, plan, is_mirrored }
-  List.filled_by(handle_count, handle => question.pegs_of(handle)).flat_map(pegs => pegs)
+  List.filled_by(handle_count, handle => question.pegs_of(handle, offsets)).flat_map(pegs => pegs)
 }
 
 fn places(pegs: [Peg]) -> List<(Int, Int, Int)> {
@@ -50,7 +50,7 @@ test "a bend that would push glued salt has no peg, though it's fair at the open
   pegs = all_pegs(:egg, egg)
   expect pegs.size == 201 and smallest_place(pegs) == (0, -75, -275)
   expect not places(pegs).has((4, -65, 165))
-  expect places(Question { dinner: none, plan: egg, is_mirrored: false }.pegs_of(4))
+  expect places(Question { dinner: none, plan: egg, is_mirrored: false }.pegs_of(4, offsets))
     .has((4, -65, 165))
 }
 
@@ -64,6 +64,6 @@ test "the banquet has three fair bends, and none that's mirrored" {
 test "a dinner that can't be bent has no pegs" {
   set_time_limit(2m)
   question = Question { dinner: none, plan: dinners.opening(:supper), is_mirrored: false }
-  expect not question.pegs_of(0).is_empty()
-  expect Question { ..question, dinner: :supper }.pegs_of(0).is_empty()
+  expect not question.pegs_of(0, offsets).is_empty()
+  expect Question { ..question, dinner: :supper }.pegs_of(0, offsets).is_empty()
 }

@@ -1,9 +1,11 @@
-// The butler's advice: a line in the panel, and a dial round the salt.
+// Each helper's switch and line in the panel, and the butler's dial round the salt.
 import ../rules/angle
 import ../rules/plan { Aim }
 import ../state/butler
+import ../state/carpenter { Answer }
 import ../state/host
 import ./drawing
+import ./words
 
 const dial_radius = 50.0
 
@@ -40,6 +42,42 @@ fn advice(fair_aims: List<Aim>?) -> Text {
     0 => "No whole degree is fair from here."
     1 => "1 of 360 whole degrees is fair."
     else => "{aims.size} of 360 whole degrees are fair."
+  }
+}
+
+pub view CarpenterSwitch() {
+  <label>
+    <input
+      type="checkbox"
+      role="switch"
+      checked={carpenter.is_asked}
+      disabled={not host.may_bend}
+      on.change={carpenter.set_asked(checked)}
+    />
+    "Ask the carpenter"
+  </label>
+}
+
+pub view CarpenterAdvice() {
+  if carpenter.answer is some(answer) {
+    <div class="advice carpenter">
+      <p aria-live="polite">{report(answer)}</p>
+      <button
+        class="small"
+        disabled={carpenter.pegs.is_empty()}
+        on.click={carpenter.make_smallest_bend()}
+      >
+        "Make the smallest fair bend"
+      </button>
+    </div>
+  }
+}
+
+fn report(answer: Answer) -> Text {
+  match answer {
+    :searching => "He's trying every bend…"
+    :already_fair => "This table is fair as it is."
+    :pegs(pegs) => words.fair_bends(pegs.size)
   }
 }
 

@@ -27,6 +27,10 @@ pub view Help() {
           <b>"Stuck?"</b>
           " Ask the butler, and he marks the fair aims in green. Mirror your pulls to stretch the round table into an ellipse."
         </li>
+        <li>
+          <b>"Ask the carpenter"</b>
+          " wherever you can bend, and he tries every short pull of one handle. Each fair one gets a peg in its handle's color. Drag the handle onto a peg, or let him make the smallest bend."
+        </li>
       </ul>
       <details>
         <summary>"Keyboard"</summary>

@@ -36,6 +36,14 @@ pub fn pattern(twin_parts_at: Int?) -> Text {
   }
 }
 
+pub fn fair_bends(count: Int) -> Text {
+  match count {
+    0 => "No single bend is fair from here."
+    1 => "1 bend is fair from here."
+    else => "{count.with_commas()} bends are fair from here."
+  }
+}
+
 pub table reason(fault: Fault) -> Str {
   :crosses_itself => "The rim would cross itself."
   :kinked         => "The rim can't bend that sharply."
@@ -59,6 +67,9 @@ expect explain(:left_out([1]), [2, 0]) == "The salt never reached Bo."
 expect explain(:left_out([0, 1, 3]), [0, 0, 7, 0]) == "The salt never reached Ada, Bo or Dev."
 expect explain(:left_out([0, 1]), [0, 0]) == "The salt never came within anyone's reach."
 expect explain(:uneven(2, 0), [1, 2, 6]) == "Cleo had 6 visits, and Ada only 1."
+
+expect fair_bends(1) == "1 bend is fair from here."
+expect fair_bends(1435) == "1,435 bends are fair from here."
 
 expect forecast(:fair, 3, false) == forecast(:uneven(2, 0), 3, false)
 expect forecast(:fair, 3, true) == "The butler nods. This line is fair."

@@ -1,0 +1,97 @@
+import test_tabs { BrowserTab, css, open_tab, wait }
+import ./helpers { answer, ask_carpenter, carpenter_says, counts, is_at, pass_and_skip }
+
+with test_tabs
+
+const button = "Make the smallest fair bend"
+
+fn expect_to_be_searching(tab: BrowserTab) {
+  expect carpenter_says(tab) == "He's trying every bend…" and tab.is_disabled(button)
+}
+
+test "his button makes the smallest fair bend, as one step of Undo" {
+  set_time_limit(3m)
+  tab = open_tab("/")
+  tab.click("Ask the carpenter")
+  expect_to_be_searching(tab)
+  expect answer(tab) == "105 bends are fair from here."
+  expect tab.is_disabled("Undo") and tab.stored_keys(:local).is_empty()
+
+  tab.click(button)
+  expect is_at(tab, "Upper left handle", -273.0, -174.0) and counts(tab) == List.filled(6, 0)
+  expect answer(tab) == "This table is fair as it is." and tab.is_disabled(button)
+  pass_and_skip(tab)
+  expect counts(tab) == [9, 9, 9, 9, 9, 8]
+
+  tab.click("Undo")
+  expect is_at(tab, "Upper left handle", -283.0, -184.0) and tab.is_disabled("Undo")
+  expect_to_be_searching(tab)
+  expect answer(tab) == "105 bends are fair from here." and not tab.is_disabled("Redo")
+}
+
+test "a change in another tab takes his answer away at once, and his bend shows in both" {
+  set_time_limit(3m)
+  (first, second) = (open_tab("/"), open_tab("/"))
+  expect ask_carpenter(first) == "105 bends are fair from here."
+  second.click("Turn right 1°")
+  expect_to_be_searching(first)
+  expect answer(first) == "112 bends are fair from here."
+
+  first.click(button)
+  for tab in [first, second] { expect is_at(tab, "Lower right handle", 273.0, 174.0) }
+  pass_and_skip(first)
+  expect counts(first) == [8, 9, 8, 8, 8, 8]
+}
+
+test "with mirrored pulls, his bend is mirrored too" {
+  set_time_limit(3m)
+  tab = open_tab("/")
+  tab.click("Mirror my pulls")
+  expect ask_carpenter(tab) == "214 bends are fair from here."
+  tab.click(button)
+  expect is_at(tab, "Top handle", 0.0, -230.0) and is_at(tab, "Bottom handle", 0.0, 230.0)
+  pass_and_skip(tab)
+  expect counts(tab) == [11, 11, 11, 10, 11, 11]
+}
+
+test "at the glued cellar, his bend wins nothing until the salt is passed" {
+  set_time_limit(3m)
+  tab = open_tab("/")
+  tab.click("Six dinners")
+  tab.click("A glued cellar")
+  expect ask_carpenter(tab) == "201 bends are fair from here."
+  tab.click(button)
+  expect is_at(tab, "Top handle", -75.0, -275.0) and tab.is_visible("0 of 6 made fair")
+  pass_and_skip(tab)
+  expect counts(tab) == [5, 5, 4, 4, 5] and tab.is_visible("1 of 6 made fair")
+}
+
+test "at the banquet he finds three bends and no mirrored one, and can't be asked at Match night" {
+  set_time_limit(3m)
+  tab = open_tab("/")
+  tab.click("Six dinners")
+  tab.click("The banquet")
+  expect ask_carpenter(tab) == "3 bends are fair from here."
+  tab.click("Mirror my pulls")
+  expect_to_be_searching(tab)
+  expect answer(tab) == "No single bend is fair from here." and tab.is_disabled(button)
+  tab.click("Match night")
+  expect tab.is_disabled("Ask the carpenter")
+}
+
+test "he and the butler can be asked together, and each goes by himself" {
+  set_time_limit(3m)
+  tab = open_tab("/")
+  tab.click("Ask the butler")
+  expect ask_carpenter(tab) == "105 bends are fair from here."
+  wait(1s)
+  expect tab.is_visible("No whole degree is fair from here.")
+  tab.click("Ask the carpenter")
+  expect tab.count(css(".carpenter")) == 0 and tab.is_visible("No whole degree is fair from here.")
+}
+
+test "the help explains him" {
+  tab = open_tab("/")
+  tab.click("How to play")
+  expect tab.has_text(css(".help"), "Ask the carpenter")
+}

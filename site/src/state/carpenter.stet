@@ -1,0 +1,71 @@
+// The carpenter tries every bend, and pegs the ones that would make dinner fair.
+import worker
+import ../rules/bends { Peg, Question }
+import ../rules/shape { Handle, handle_count }
+import ./hand
+import ./host
+
+const bends_a_frame = 24
+
+pub type Answer = searching | already_fair | pegs(List<Peg>)
+
+data Survey { of: Question, answer: Answer }
+
+pub var is_asked = false
+var survey: Survey? = none
+
+live question = Question { dinner: host.dinner, plan: host.plan, is_mirrored: hand.is_mirrored }
+
+// This is none unless he's asked, and is never about another question.
+pub live answer: Answer? = if not @is_asked {
+  none
+} else if @survey is some(survey) and survey.of == @question {
+  survey.answer
+} else {
+  Answer.searching
+}
+
+pub live pegs: List<Peg> = if @answer is some(:pegs(found)) { found } else { [] }
+
+pub fn set_asked(is_on: Bool) { @is_asked = is_on }
+
+pub fn make_smallest_bend() {
+  peg = bends.smallest(@pegs) else return
+  host.change(peg.plan)
+}
+
+task try_every_bend {
+  run while @is_asked
+  restart on @question
+
+  @survey = none
+  asked = @question
+  found = await search(asked)
+  @survey = Survey { of: asked, answer: found }
+}
+
+fn search(asked: Question) -> Answer {
+  if asked.is_fair_unbent() { return :already_fair }
+
+  // A stopped search ends its workers, so he doesn't start any for each step of a drag.
+  await sleep(100ms)
+  shares = await all_of(
+    List.filled_by(handle_count, i => Handle(i)),
+    handle => await worker.run(() => asked.pegs_of(handle, bends.offsets)),
+  )
+
+  var found = List<Peg>()
+  for handle, share in shares { found.extend(share else await search_here(asked, handle)) }
+  :pegs(found)
+}
+
+// A worker's script can't be loaded if the page has gone offline. Then he works between frames.
+fn search_here(asked: Question, handle: Handle) -> List<Peg> {
+  var found = List<Peg>()
+  for few in bends.offsets.chunks(bends_a_frame) {
+    _ = await Window.next_frame()
+    found.append(asked.pegs_of(handle, few))
+  }
+
+  found
+}
