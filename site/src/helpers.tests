@@ -75,6 +75,18 @@ pub fn answer(tab: BrowserTab) -> Text {
   carpenter_says(tab)
 }
 
+// How many pegs each handle has, clockwise from the top.
+pub fn peg_counts(tab: BrowserTab) -> List<Int> {
+  List.filled_by(8, handle => Int(tab.count(css(".pegs > :nth-child({handle + 1}) .peg"))))
+}
+
+pub fn has_peg(tab: BrowserTab, handle: Int, x: Int, y: Int) -> Bool {
+  own = ".pegs > :nth-child({handle + 1}) .peg"
+  List
+    .filled_by(tab.count(css(own)), i => position(tab, css("{own}:nth-child({i + 1})")))
+    .any(at => at.x.round() == F64(x) and at.y.round() == F64(y))
+}
+
 pub fn ask_carpenter(tab: BrowserTab) -> Text {
   tab.click("Ask the carpenter")
   answer(tab)

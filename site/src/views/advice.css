@@ -8,4 +8,5 @@ label { font-weight: 400; }
 
 .dial { pointer-events: none; }
 .dial circle { fill: none; stroke: #06191bc0; stroke-width: 24; }
+.dial.sheer circle { stroke-opacity: 0.4; }
 .dial path { stroke: var(--good); stroke-width: 1.8; }

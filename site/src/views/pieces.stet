@@ -2,11 +2,13 @@
 import ../rules/grip { Grip }
 import ../rules/shape
 import ../rules/vector { Vector }
+import ../state/carpenter
 import ../state/hand
 import ../state/host
 import ../state/playback
 import ./advice { Dial }
 import ./drawing
+import ./pegs
 
 const handle_names: List<Text> = [
   "Top", "Upper right", "Right", "Lower right", "Bottom", "Lower left", "Left", "Upper left",
@@ -20,8 +22,13 @@ pub view Handles() {
       at={host.laid.knots[handle].at}
       label="{handle_names[handle]} handle"
     >
-      <circle class="brass" r={radius}/>
-      <circle class="gleam" r={radius * 0.45}/>
+      <g
+        class.pegged={carpenter.pegs.any(peg => peg.handle == handle)}
+        style.color={pegs.color_of(handle)}
+      >
+        <circle class="brass" r={radius}/>
+        <circle class="gleam" r={radius * 0.45}/>
+      </g>
     </Piece>
   }
 }

@@ -15,6 +15,7 @@
 .string line { stroke-width: calc(1.7px * var(--detail)); stroke-opacity: 0.9; stroke-linecap: round; }
 .string circle { fill: #fff3d6; }
 .chalk { fill: none; stroke: #dff3ec; stroke-opacity: 0.4; stroke-width: calc(1.2px * var(--detail)); stroke-linejoin: round; }
+.chalk.bold { stroke-opacity: 0.65; }
 
 .refused { pointer-events: none; }
 .outline { fill: none; stroke: var(--bad); stroke-width: 4; stroke-dasharray: 10 8; }

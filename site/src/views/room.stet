@@ -3,12 +3,14 @@ import ../rules/fairness
 import ../rules/guests { Guest }
 import ../rules/rim
 import ../rules/vector { Vector }
+import ../state/carpenter
 import ../state/hand
 import ../state/host
 import ../state/playback
 import ./drawing
 import ./guest { Diner, Mood }
 import ./labels
+import ./pegs { Pegs }
 import ./pieces { Handles, Saltcellar }
 
 pub view Room() {
@@ -26,9 +28,9 @@ pub view Room() {
     on.pointercancel={hand.interrupt(event.id)}
   >
     <Table/>
-    if playback.stage == :aiming {
-      <polyline class="chalk" points={drawing.pairs(host.outcome.shot.trail(F64.infinity()))}/>
-    } else {
+    // The pegs are always under the line. They're only over the guests while every count is 0.
+    if playback.stage != :aiming {
+      <Pegs/>
       <String/>
     }
     for seat, place in host.laid.seats key seat {
@@ -40,6 +42,10 @@ pub view Room() {
         mood={mood_of(seat)}
         visits={playback.counts.get(seat) else 0}
       />
+    }
+    if playback.stage == :aiming {
+      <Pegs/>
+      <polyline class="chalk" class.bold={not carpenter.pegs.is_empty()} points={drawing.pairs(host.outcome.shot.trail(F64.infinity()))}/>
     }
     if host.may_bend { <Handles/> }
     <Saltcellar/>
