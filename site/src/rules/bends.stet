@@ -1,5 +1,6 @@
 // The bends that the carpenter tries, and the pegs that mark the fair ones.
 import ./dinners { Dinner }
+import ./grip
 import ./plan { Plan, Spot }
 import ./setting { Setting }
 import ./shape { Handle }
@@ -7,6 +8,7 @@ import ./vector { Vector }
 
 const spacing = 10
 const farthest = 100
+const snap_distance = 12
 
 // Where a handle is moved to, from where it stands.
 pub const offsets = all_offsets()
@@ -69,6 +71,21 @@ pub fn Question.pegs_of(self, handle: Handle, tried: [Spot]) -> List<Peg> {
 
 // The peg of the shortest bend.
 pub fn smallest(pegs: [Peg]) -> Peg? { pegs.min_by(peg => peg.rank_from(Spot {})) }
+
+// The peg that a handle snaps onto, when it's dragged from `start` toward `wanted`. A handle stops
+// short of the wall, so it may be near a peg when the pointer isn't, or the other way round.
+pub fn snap(pegs: [Peg], handle: Handle, start: Vector, wanted: Vector) -> Peg? {
+  by = Spot.near(wanted - start)
+  if by == Spot {} { return none }
+  if nearest(pegs, handle, by) is some(peg) { return peg }
+  nearest(pegs, handle, Spot.near(grip.within_room(wanted) - start))
+}
+
+fn nearest(pegs: [Peg], handle: Handle, by: Spot) -> Peg? {
+  pegs
+    .filter(peg => peg.handle == handle and peg.rank_from(by).0 <= snap_distance * snap_distance)
+    .min_by(peg => peg.rank_from(by))
+}
 
 // The nearest peg comes first. Ties go to the first handle, then the higher peg, then the left one.
 fn Peg.rank_from(self, by: Spot) -> (Int, Int, Int, Int) {

@@ -1,3 +1,4 @@
+import ./plan { Coordinate }
 import ./shape { handle_count }
 
 const opening = Plan {
@@ -66,4 +67,48 @@ test "a dinner that can't be bent has no pegs" {
   question = Question { dinner: none, plan: dinners.opening(:supper), is_mirrored: false }
   expect not question.pegs_of(0, offsets).is_empty()
   expect Question { ..question, dinner: :supper }.pegs_of(0, offsets).is_empty()
+}
+
+// Two guests with long arms make so many bends fair that a test can choose its pegs.
+const easy = Question {
+  dinner: none,
+  plan: Plan { ..opening, guests: 2, reach: 140, salt: Spot {}, aim: 900, bounces: 12 },
+  is_mirrored: false,
+}
+
+fn pegs_at(handle: Handle, bends: [(Coordinate, Coordinate)]) -> List<Peg> {
+  pegs = easy.pegs_of(handle, bends.map(((x, y)) => Spot { x, y }))
+  expect pegs.size == bends.size
+  pegs
+}
+
+fn snapped(pegs: [Peg], handle: Handle, x: F64, y: F64) -> Spot? {
+  start = easy.plan.knots()[handle].at
+  snap(pegs, handle, start, start + Vector { x, y })?.by
+}
+
+test "ties go to the first handle, then the higher peg, then the one farther left" {
+  ring = pegs_at(1, [(0, 10), (10, 0), (-10, 0), (0, -10)])
+  expect smallest(ring)?.by == Spot { y: -10 } and smallest(ring[..3])?.by == Spot { x: -10 }
+  expect smallest(ring + pegs_at(0, [(0, 10)]))?.handle == 0
+  expect smallest(pegs_at(0, [(10, 10)]) + ring)?.handle == 1
+
+  square = pegs_at(1, [(20, 20), (10, 20), (20, 10), (10, 10)])
+  expect snapped(square, 1, 15.0, 15.0) == Spot { x: 10, y: 10 }
+  expect snapped(square[..3], 1, 15.0, 15.0) == Spot { x: 20, y: 10 }
+  expect snapped(square, 1, 16.0, 16.0) == Spot { x: 20, y: 20 }
+}
+
+test "a handle snaps from 12 away but not 13, onto its own pegs, and only once it has moved" {
+  pegs = pegs_at(1, [(10, 0)])
+  expect snapped(pegs, 1, 22.0, 0.0) == Spot { x: 10 } and snapped(pegs, 1, 23.0, 0.0) is none
+  expect snapped(pegs, 1, 18.0, 8.0) == Spot { x: 10 } and snapped(pegs, 1, 19.0, 9.0) is none
+  expect snapped(pegs, 1, 1.0, 0.0) == Spot { x: 10 } and snapped(pegs, 1, 0.0, 0.0) is none
+  expect snapped(pegs, 3, 10.0, 0.0) is none
+}
+
+test "a peg beyond where a handle stops can be reached, and a handle at the wall still snaps" {
+  pegs = pegs_at(0, [(0, -50), (0, -60)])
+  expect snapped(pegs, 0, 0.0, -60.0) == Spot { y: -60 }
+  expect snapped(pegs[1..], 0, 0.0, -150.0) == Spot { y: -60 }
 }

@@ -90,7 +90,7 @@ fn aimed_at(laid: Setting, target: Vector) -> Plan {
 }
 
 // A handle stops a little short of the walls, since the rim beside it may bulge farther.
-fn within_room(point: Vector) -> Vector {
+pub fn within_room(point: Vector) -> Vector {
   (x, y) = (room_half_width - 5.0, room_half_height - 5.0)
   Vector { x: point.x.clamp(-x, x), y: point.y.clamp(-y, y) }
 }

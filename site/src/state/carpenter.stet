@@ -1,6 +1,7 @@
 // The carpenter tries every bend, and pegs the ones that would make dinner fair.
 import worker
 import ../rules/bends { Peg, Question }
+import ../rules/plan { Plan }
 import ../rules/shape { Handle, handle_count }
 import ./hand
 import ./host
@@ -14,7 +15,16 @@ data Survey { of: Question, answer: Answer }
 pub var is_asked = false
 var survey: Survey? = none
 
-live question = Question { dinner: host.dinner, plan: host.plan, is_mirrored: hand.is_mirrored }
+// Until a handle is let go, he goes by the table that it was picked up from.
+live question = Question {
+  dinner: host.dinner,
+  plan: if hand.held is some(:handle(_)) {
+    Plan { ..host.plan, pulls: host.kept.pulls }
+  } else {
+    host.plan
+  },
+  is_mirrored: hand.is_mirrored,
+}
 
 // This is none unless he's asked, and is never about another question.
 pub live answer: Answer? = if not @is_asked {
@@ -26,6 +36,14 @@ pub live answer: Answer? = if not @is_asked {
 }
 
 pub live pegs: List<Peg> = if @answer is some(:pegs(found)) { found } else { [] }
+
+pub live shown_pegs = if hand.held is some(:handle(held)) {
+  @pegs.filter(peg => peg.handle == held)
+} else {
+  @pegs
+}
+
+tested claim every peg in @pegs { peg.question == @question }
 
 pub fn set_asked(is_on: Bool) { @is_asked = is_on }
 

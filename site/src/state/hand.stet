@@ -1,7 +1,9 @@
 // The host's hand on the table: a drag in progress, or a nudge from the keyboard.
+import ../rules/bends
 import ../rules/grip { Grip }
 import ../rules/setting { Setting }
 import ../rules/vector { Vector }
+import ./carpenter
 import ./host
 
 data Drag { grip: Grip, pointer: Int, from: Vector, before: Setting }
@@ -41,7 +43,13 @@ pub fn move(pointer: Int, point: Vector) {
     return
   }
 
-  host.try_out(current.grip.dragged(current.before, current.from, point, @is_mirrored))
+  start = current.grip.position(current.before)
+  if current.grip is :handle(handle)
+      and bends.snap(carpenter.pegs, handle, start, start + point - current.from) is some(peg) {
+    host.try_out(peg.plan)
+  } else {
+    host.try_out(current.grip.dragged(current.before, current.from, point, @is_mirrored))
+  }
 }
 
 pub fn release(pointer: Int) {

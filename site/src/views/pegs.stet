@@ -20,7 +20,7 @@ pub table color_of(handle: Handle) -> Literal {
 pub view Pegs() {
   <g class="pegs" aria-hidden="true">
     for handle in 0..shape.handle_count {
-      own = carpenter.pegs.filter(peg => peg.handle == handle)
+      own = carpenter.shown_pegs.filter(peg => peg.handle == handle)
       rounding = if shape.is_large(handle) { 0.0 } else { 3.2 }
       <g style.color={color_of(handle)}>
         for i, peg in own key i {

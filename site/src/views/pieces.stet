@@ -23,7 +23,7 @@ pub view Handles() {
       label="{handle_names[handle]} handle"
     >
       <g
-        class.pegged={carpenter.pegs.any(peg => peg.handle == handle)}
+        class.pegged={carpenter.shown_pegs.any(peg => peg.handle == handle)}
         style.color={pegs.color_of(handle)}
       >
         <circle class="brass" r={radius}/>
