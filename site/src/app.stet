@@ -4,7 +4,7 @@ import ./state/commands
 import ./state/host
 import ./state/progress
 import ./state/sharing
-import ./views/advice { Advice, ButlerSwitch, CarpenterAdvice, CarpenterSwitch }
+import ./views/advice { Advice, ButlerSwitch, CarpenterAdvice, CarpenterSwitch, StarWarning }
 import ./views/announcer { Announcer }
 import ./views/controls { AimButtons, MirrorSwitch }
 import ./views/help { Help }
@@ -13,8 +13,8 @@ import ./views/room { Room }
 import ./views/tally { Tally }
 import ./views/toolbar { Toolbar }
 
-// Nothing else writes to the browser's storage, so a dinner is only marked as won with a Win.
-claim never uses Storage.set except [progress.note_fair, progress.save_step]
+// Nothing else writes to the browser's storage, so a dinner is only won or starred with a Win.
+claim never uses Storage.set except [progress.note_fair, progress.note_help, progress.save_step]
 
 live instructions = [
   (host.may_bend, "Pull the brass handles."),
@@ -45,6 +45,7 @@ view Page() {
         <AimButtons/>
         <MirrorSwitch/>
         <div class="switches"><ButlerSwitch/><CarpenterSwitch/></div>
+        <StarWarning/>
         <Advice/>
         <CarpenterAdvice/>
       </section>

@@ -71,6 +71,7 @@ test "at the glued cellar, his bend wins nothing until the salt is passed" {
   expect is_at(tab, "Top handle", -75.0, -275.0) and tab.is_visible("0 of 6 made fair")
   pass_and_skip(tab)
   expect counts(tab) == [5, 5, 4, 4, 5] and tab.is_visible("1 of 6 made fair")
+  expect tab.is_visible("0 of 6 unaided")
 }
 
 test "at the banquet he finds three bends and no mirrored one, and can't be asked at Match night" {
@@ -83,8 +84,11 @@ test "at the banquet he finds three bends and no mirrored one, and can't be aske
   tab.click("Mirror my pulls")
   expect_to_be_searching(tab)
   expect answer(tab) == "No single bend is fair from here." and tab.is_disabled(button)
+  tab.click("Mirror my pulls")
+  expect answer(tab) == "3 bends are fair from here."
   tab.click("Match night")
-  expect tab.is_disabled("Ask the carpenter")
+  expect tab.is_disabled("Ask the carpenter") and not tab.is_checked("Ask the carpenter")
+  expect tab.count(css(".carpenter, .peg")) == 0
 }
 
 test "he and the butler can be asked together, and each goes by himself" {

@@ -1,6 +1,7 @@
 // The butler tries every whole degree of aim, and notes which ones would make dinner fair.
 import ../rules/plan { Aim, Plan }
 import ./host
+import ./progress
 
 // He works a little on each frame, so that a drag stays smooth.
 const degrees_a_frame = 12
@@ -22,7 +23,10 @@ pub live fair_aims: List<Aim>? = if @is_asked
   none
 }
 
-pub fn set_asked(is_on: Bool) { @is_asked = is_on }
+pub fn set_asked(is_on: Bool) {
+  if is_on { progress.note_help(host.dinner) }
+  @is_asked = is_on
+}
 
 // Turns clockwise to the next fair aim, and goes round again after the last.
 pub fn turn_to_fair_aim() {

@@ -5,6 +5,7 @@ import ../rules/plan { Plan }
 import ../rules/shape { Handle, handle_count }
 import ./hand
 import ./host
+import ./progress
 
 const bends_a_frame = 24
 
@@ -45,7 +46,10 @@ pub live shown_pegs = if hand.held is some(:handle(held)) {
 
 tested claim every peg in @pegs { peg.question == @question }
 
-pub fn set_asked(is_on: Bool) { @is_asked = is_on }
+pub fn set_asked(is_on: Bool) {
+  if is_on { progress.note_help(host.dinner) }
+  @is_asked = is_on
+}
 
 pub fn make_smallest_bend() {
   peg = bends.smallest(@pegs) else return

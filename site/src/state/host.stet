@@ -7,6 +7,8 @@ import ../rules/plan { Plan }
 import ../rules/rim { Refusal }
 import ../rules/setting { Setting }
 import ../rules/shape
+import ./butler
+import ./carpenter
 import ./playback
 import ./progress { first_plan }
 
@@ -35,6 +37,9 @@ pub live may_aim = @dinner?.may_aim else true
 
 tested claim if @dinner is some(dinner) { dinner.allows(@plan) and dinner.allows(@kept) }
 tested claim @may_move_salt or @laid.salt == @plan.salt.vector()
+tested claim if @dinner is some(dinner) and (butler.is_asked or carpenter.is_asked) {
+  progress.standing_of(dinner) != :unhelped
+}
 
 fn build(wanted: Plan) -> Setting {
   if @dinner is some(dinner) { dinner.lay(wanted) } else { Setting.of(wanted) }
@@ -60,6 +65,12 @@ pub fn open_dinner(chosen: Dinner) {
 }
 
 fn begin(chosen: Dinner?) {
+  // Help that came along from another table would cost this one its star.
+  if chosen != @dinner {
+    butler.set_asked(false)
+    carpenter.set_asked(false)
+  }
+
   @dinner = chosen
   @laid = lay(@kept)
   forget_refusal()

@@ -1,10 +1,11 @@
-// What's remembered between visits: each table with its history, and which dinners have been made
-// fair.
+// What's remembered between visits: each table with its history, which dinners have been made fair,
+// and their stars.
 import storage
 import ../rules/dinners { Dinner }
 import ../rules/history { History, Step }
 import ../rules/plan { Plan, Spot }
 import ../rules/resume
+import ../rules/standing { Event, Standing }
 import ../rules/win { Win }
 import ./host
 
@@ -41,6 +42,13 @@ live banquet =
 
 live saved_dinners = storage.slot("fair-dinners", List<Dinner>())
 
+live supper_star = storage.slot("star-supper", Standing.unhelped, from_text: standing.read)
+live corners_star = storage.slot("star-corners", Standing.unhelped, from_text: standing.read)
+live long_star = storage.slot("star-long", Standing.unhelped, from_text: standing.read)
+live egg_star = storage.slot("star-egg", Standing.unhelped, from_text: standing.read)
+live stadium_star = storage.slot("star-stadium", Standing.unhelped, from_text: standing.read)
+live banquet_star = storage.slot("star-banquet", Standing.unhelped, from_text: standing.read)
+
 pub live open_table = @saved_table.value else History(first_plan)
 pub live fair_dinners = @saved_dinners.value
 
@@ -75,4 +83,35 @@ pub fn save_step(dinner: Dinner?, step: Step) {
   }
 }
 
-pub fn note_fair(win: Win) { @saved_dinners.change(it => win.add_to(edit it)) }
+pub fn standing_of(dinner: Dinner) -> Standing {
+  match dinner {
+    :supper => @supper_star.value
+    :corners => @corners_star.value
+    :long => @long_star.value
+    :egg => @egg_star.value
+    :stadium => @stadium_star.value
+    :banquet => @banquet_star.value
+  }
+}
+
+pub fn note_fair(win: Win) {
+  @saved_dinners.change(it => win.add_to(edit it))
+  settle_star(win.dinner, :won(win))
+}
+
+// The dinner is none for the open table, which has no star to lose.
+pub fn note_help(dinner: Dinner?) {
+  if dinner is some(helped) { settle_star(helped, :asked_for_help) }
+}
+
+// This goes by what's saved by now, so it sees another tab's help even before that's been heard of.
+fn settle_star(dinner: Dinner, event: Event) {
+  match dinner {
+    :supper => @supper_star.change(it => it = it.after(event))
+    :corners => @corners_star.change(it => it = it.after(event))
+    :long => @long_star.change(it => it = it.after(event))
+    :egg => @egg_star.change(it => it = it.after(event))
+    :stadium => @stadium_star.change(it => it = it.after(event))
+    :banquet => @banquet_star.change(it => it = it.after(event))
+  }
+}

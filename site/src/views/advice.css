@@ -1,5 +1,7 @@
 label { font-weight: 400; }
 
+.forfeit { margin: 0; color: var(--muted-foreground); font-size: 0.8rem; }
+
 .advice { display: flex; align-items: center; justify-content: space-between; gap: 0.5rem; }
 .advice p { margin: 0; color: var(--good); font-size: 0.8rem; }
 .advice button { flex: none; }

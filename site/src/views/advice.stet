@@ -4,6 +4,7 @@ import ../rules/plan { Aim }
 import ../state/butler
 import ../state/carpenter { Answer }
 import ../state/host
+import ../state/progress
 import ./drawing
 import ./words
 
@@ -19,6 +20,12 @@ pub view ButlerSwitch() {
     />
     "Ask the butler"
   </label>
+}
+
+pub view StarWarning() {
+  if host.dinner is some(dinner) and progress.standing_of(dinner) == :unhelped {
+    <p class="forfeit">"Asking for help would forfeit this dinner's star."</p>
+  }
 }
 
 pub view Advice() {

@@ -31,6 +31,10 @@ pub view Help() {
           <b>"Ask the carpenter"</b>
           " wherever you can bend, and he tries every short pull of one handle. Each fair one gets a peg in its handle's color. Drag the handle onto a peg, or let him make the smallest bend."
         </li>
+        <li>
+          <b>"A star"</b>
+          " goes to each dinner that you win without ever having asked either of them there."
+        </li>
       </ul>
       <details>
         <summary>"Keyboard"</summary>

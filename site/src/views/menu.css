@@ -9,5 +9,9 @@
 .mark { display: grid; color: var(--cream); font-size: 0.8rem; font-weight: 700; }
 .mark.won { color: var(--good); font-size: 1rem; }
 
+.star { display: grid; place-self: start end; margin: -0.45rem 0.05rem 0 0; color: #ffd75e; font-size: 0.9rem; }
+.star :global(svg) { fill: currentColor; }
+
 .story p { margin: 0.15rem 0 0; }
-.score { margin: 0; color: var(--muted-foreground); font-size: 0.8rem; }
+.score, .unaided { margin: 0; color: var(--muted-foreground); font-size: 0.8rem; }
+.unaided { margin-top: -0.45rem; }

@@ -48,9 +48,11 @@ view Dinners(current: Dinner) {
   <div class="dinners" role="group" aria-label="Dinners">
     for dinner in Dinner.all {
       is_won = progress.fair_dinners.has(dinner)
+      has_star = progress.standing_of(dinner) == :starred
       <button
         class="plain"
         aria-label="{dinner.title}{if is_won { ", made fair" } else { "" }}"
+        aria-description={if has_star { "It has a star, for being won unaided." } else { none }}
         aria-pressed={dinner == current}
         on.click={host.open_dinner(dinner)}
       >
@@ -58,6 +60,7 @@ view Dinners(current: Dinner) {
         <span class="mark" class.won={is_won}>
           if is_won { <Icon name={icons.check}/> } else { "{Int(dinner) + 1}" }
         </span>
+        if has_star { <span class="star"><Icon name={icons.star}/></span> }
       </button>
     }
   </div>
@@ -70,5 +73,8 @@ view Dinners(current: Dinner) {
       6 => "All six made fair. You're a perfect host."
       else => "{progress.fair_dinners.size} of 6 made fair"
     }
+  </p>
+  <p class="unaided">
+    "{Dinner.all.count(each => progress.standing_of(each) == :starred)} of 6 unaided"
   </p>
 }
