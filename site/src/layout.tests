@@ -45,6 +45,48 @@ test "at a narrow waist, each name can be read beside its own guest" {
   }
 }
 
+const tiny_table = "/?table=round_900_12_100_36_0_0_0_220_0_0_-220_0_0_0_0_-220_0_0_220_0_0_0"
+
+fn open_crowded(is_tiny: Bool) -> BrowserTab {
+  if is_tiny { return open_tab(tiny_table) }
+
+  tab = open_tab("/")
+  tab.click("Six dinners")
+  tab.click("The banquet")
+  tab.click("Mirror my pulls")
+  drag(tab, (0.0, -150.0), (0.0, -40.0))
+  tab
+}
+
+// These are all round, so their boxes may overlap at the corners.
+fn are_apart(one: BoundingBox, other: BoundingBox) -> Bool {
+  middle(one).distance_to(middle(other)) >= (one.width + other.width) / 2.0
+}
+
+test "on a tiny table and at a narrow waist, each count can be read beside its own guest" {
+  set_time_limit(3m)
+  is_tiny = each(true, false)
+  (width, height) = each((1366, 768), (390, 844))
+  tab = open_crowded(is_tiny)
+  tab.resize(width, height)
+  pass_and_skip(tab)
+  expect tab.is_visible("Dinner is fair!") == is_tiny
+
+  // Delighted guests bob for a while.
+  wait(2s)
+  expect_names_to_cover_nothing(tab)
+  faces = tab.bounding_boxes(css(".guest .face > circle"))
+  counts = tab.bounding_boxes(css(".guest .count circle"))
+  pieces = tab.bounding_boxes(css(".brass, .glass"))
+  expect faces.size == 12 and counts.size == 12 and pieces.size == 9
+  for seat, count in counts {
+    expect (faces + pieces + counts[..seat]).all(other => are_apart(count, other))
+    distance = middle(count).distance_to(middle(faces[seat]))
+    expect distance < 1.6 * faces[seat].width
+    expect faces.count(face => middle(count).distance_to(middle(face)) <= distance) == 1
+  }
+}
+
 test "however the table is bent, no name covers a name or a count" {
   set_time_limit(3m)
   tab = open_tab("/")

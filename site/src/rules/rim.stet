@@ -94,6 +94,11 @@ pub fn Rim.first_hit(self, origin: Vector, direction: Angle) -> Hit? {
 // Whether a point is on the table, and at least this far from the rim.
 pub fn Rim.surrounds(self, point: Vector, margin: F64) -> Bool { is_inside(@marks, point, margin) }
 
+// Whether a point is off the table, and about this far from the rim or more.
+pub fn Rim.is_clear_of(self, point: Vector, margin: F64) -> Bool {
+  @marks.all(mark => mark.distance_to(point) >= margin) and not @surrounds(point, 0.0)
+}
+
 // The wanted spot if there's room for a saltcellar there, and otherwise a nearby one where there
 // is.
 pub fn Rim.free_spot_near(self, wanted: Vector) -> Vector {

@@ -25,6 +25,7 @@ pub view Diner(
   seat: Int,
   place: Place,
   name_at: Vector,
+  count_at: Vector,
   watching: Vector,
   mood: Mood,
   visits: Int,
@@ -42,7 +43,7 @@ pub view Diner(
     </g>
     <Face guest={@guest} gaze={(watching - @head).with_length(2.6)} mood={mood}/>
     <text class="name" transform={drawing.move_to(name_at - @head)}>{@guest.label}</text>
-    <g transform={drawing.move_to(labels.count_at(place) - @head)}>
+    <g transform={drawing.move_to(count_at - @head)}>
       // A new key starts the badge's pop again at each visit.
       <g class="count" key={visits}>
         <circle r="19"/>

@@ -1,6 +1,7 @@
 // Where each guest's head, count and name are drawn.
 import ../rules/guests { Guest }
-import ../rules/rim { Place }
+import ../rules/rim { Place, Rim }
+import ../rules/setting { Setting }
 import ../rules/vector { Vector }
 import ./drawing
 
@@ -10,35 +11,75 @@ const half_line = 16.0
 const count_radius = 26.0
 
 const body_radius = 28.0
+const half_shoulders = 36.0
+
+// That of a large handle or the saltcellar, on a phone.
+const piece_radius = 24.0
 
 pub fn head_at(place: Place) -> Vector { place.at - place.inward() * 58.0 }
 
-pub fn count_at(place: Place) -> Vector {
-  head_at(place) + place.along * 62.0 + place.inward() * 6.0
+// The middle of each guest's count. It goes beside them, or else as near to there as it's clear.
+pub fn counts_at(laid: Setting) -> List<Vector> {
+  heads = laid.seats.map(head_at)
+  var counts = List<Vector>()
+  for seat, place in laid.seats {
+    // If it can't be plainly nearest to its guest, its color still says whose it is.
+    shift = shifts.first_where(each => {
+      count = count_at(place, each)
+      is_plainly_nearest(count, seat, heads) and is_readable(count, heads, counts, laid.rim)
+    })
+      else shifts.first_where(each => is_readable(count_at(place, each), heads, counts, laid.rim))
+      else Shift {}
+    counts.push(count_at(place, shift))
+  }
+
+  counts
+}
+
+fn count_at(place: Place, shift: Shift) -> Vector {
+  beside = place.along * 62.0 + place.inward() * 6.0
+  turned = beside * shift.around.cos() + beside.turned_right() * shift.around.sin()
+  head_at(place) + turned.with_length(beside.length() + shift.away)
+}
+
+fn count_area(count: Vector) -> Area {
+  Area { middle: count, half: Vector { x: count_radius, y: count_radius } }
+}
+
+// The handles and the salt can be anywhere on the rim, so a count keeps away from all of it.
+fn is_readable(count: Vector, heads: [Vector], others: [Vector], table_rim: Rim) -> Bool {
+  heads.all(head => head.distance_to(count) >= half_shoulders + count_radius)
+    and others.all(other => other.distance_to(count) >= 2.0 * count_radius + 4.0)
+    and count_area(count).is_free([])
+    and table_rim.is_clear_of(count, piece_radius + count_radius)
+}
+
+fn is_plainly_nearest(point: Vector, seat: Int, heads: [Vector]) -> Bool {
+  heads.count(head => head.distance_to(point) < 1.25 * heads[seat].distance_to(point)) == 1
 }
 
 // The middle of each guest's name. It goes behind them, or else as near to there as it's clear.
-pub fn names_at(seats: [Place]) -> List<Vector> {
-  var taken = seats.map(place => Area {
-    middle: count_at(place),
-    half: Vector { x: count_radius, y: count_radius },
-  })
-
+pub fn names_at(seats: [Place], counts: [Vector]) -> List<Vector> {
+  var taken = counts.map(count_area)
   for seat, place in seats {
     // In a crowd, it matters more that a name can be read than whom it's beside.
     shift = shifts.first_where(each => {
       area = name_area(seat, place, each)
-      area.is_free(taken) and area.is_beside(seat, seats)
+      area.is_free(taken) and area.covers_nobody(seat, seats) and area.is_beside(seat, seats)
     })
+      else shifts.first_where(each => {
+        area = name_area(seat, place, each)
+        area.is_free(taken) and area.covers_nobody(seat, seats)
+      })
       else shifts.first_where(each => name_area(seat, place, each).is_free(taken))
       else Shift {}
     taken.push(name_area(seat, place, shift))
   }
 
-  taken[seats.size..].map(area => area.middle)
+  taken[counts.size..].map(area => area.middle)
 }
 
-// How far a name is moved round its guest, in radians, and away from them.
+// How far a name or a count is moved round its guest, in radians, and away from them.
 data Shift { around: F64 = 0.0, away: F64 = 0.0 }
 
 const shifts = all_shifts()
@@ -76,22 +117,25 @@ fn Area.is_free(self, others: [Area]) -> Bool {
     )
 }
 
-// Whether all of it is nearest to this guest, and it covers no other guest and nobody's hands.
-fn Area.is_beside(self, seat: Int, seats: [Place]) -> Bool {
-  own = head_at(seats[seat])
+// Whether it covers no other guest, and nobody's hands.
+fn Area.covers_nobody(self, seat: Int, seats: [Place]) -> Bool {
   for other, place in seats {
     if @gap_to(place.at).length() < body_radius { return false }
-    if other == seat { continue }
-
-    head = head_at(place)
-    corner = @middle
-      + Vector { x: @half.x.copysign(head.x - own.x), y: @half.y.copysign(head.y - own.y) }
-    if @gap_to(head).length() < body_radius or corner.distance_to(head) < corner.distance_to(own) {
-      return false
-    }
+    if other != seat and @gap_to(head_at(place)).length() < body_radius { return false }
   }
 
   true
+}
+
+// Whether all of it is nearest to this guest.
+fn Area.is_beside(self, seat: Int, seats: [Place]) -> Bool {
+  own = head_at(seats[seat])
+  seats.all(place => {
+    head = head_at(place)
+    corner = @middle
+      + Vector { x: @half.x.copysign(head.x - own.x), y: @half.y.copysign(head.y - own.y) }
+    corner.distance_to(head) >= corner.distance_to(own)
+  })
 }
 
 // How far outside it a point is, across and down.

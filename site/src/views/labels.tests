@@ -1,23 +1,26 @@
 import ../rules/plan { GuestCount, Plan }
 import ../rules/samples
-import ../rules/setting { Setting }
 import ../rules/shape { Shape }
 
-test "at a starting shape that has no waist, every name is straight behind its guest" {
+test "at a starting shape that has no waist, every name is straight behind its guest, and no count moves" {
   start = each(Shape.all.filter(shape => shape != :peanut))
-  seats = Setting.of(Plan { ..samples.unbent(start), guests: each(2..=12) }).seats
-  for seat, name in names_at(seats) {
+  laid = Setting.of(Plan { ..samples.unbent(start), guests: each(2..=12) })
+  (seats, counts) = (laid.seats, counts_at(laid))
+  for seat, name in names_at(seats, counts) {
+    expect counts[seat] == count_at(seats[seat], Shift {})
     expect (seats[seat].at - name).with_length(1.0).distance_to(seats[seat].inward()) < 1e-9
   }
 }
 
 // On a phone, a name is at most 16 wide for each letter and 30 high, and a count is 52 across.
-fn expect_to_be_apart(seats: [Place]) {
-  names = names_at(seats)
+fn expect_to_be_apart(laid: Setting) {
+  counts = counts_at(laid)
+  expect_counts_to_show(laid, counts)
+  names = names_at(laid.seats, counts)
   for seat, name in names {
     half_width = 8.0 * F64(Guest.at(seat).label.size)
-    for other, place in seats {
-      (to_count, to_name) = (count_at(place) - name, names[other] - name)
+    for other, count in counts {
+      (to_count, to_name) = (count - name, names[other] - name)
       expect to_count.x.abs() > half_width + 26.0 or to_count.y.abs() > 15.0 + 26.0
       expect other == seat
         or to_name.x.abs() > half_width + 8.0 * F64(Guest.at(other).label.size)
@@ -26,17 +29,32 @@ fn expect_to_be_apart(seats: [Place]) {
   }
 }
 
-test "names keep apart on any table" (start: Shape, seed: Int, guests: GuestCount, is_tight: Bool) {
-  set_time_limit(3m)
-  plan = if is_tight { samples.tight(start, seed) } else { samples.bent(start, seed) }
-  expect_to_be_apart(Setting.of(Plan { ..plan, guests }).seats)
+// A guest's shoulders are 72 across, and a handle is at most 48.
+fn expect_counts_to_show(laid: Setting, counts: [Vector]) {
+  for seat, count in counts {
+    expect count.x.abs() <= 580.0 - 26.0 and count.y.abs() <= 430.0 - 26.0
+    expect count.distance_to(head_at(laid.seats[seat])) < 190.0
+    expect counts[..seat].all(other => other.distance_to(count) >= 52.0)
+    expect laid.seats.all(place => head_at(place).distance_to(count) >= 36.0 + 26.0)
+    expect laid.knots.all(knot => knot.at.distance_to(count) >= 24.0 + 26.0)
+  }
 }
 
-test "names keep apart at every waist" {
+test "names and counts keep apart on any table" (
+  start: Shape,
+  seed: Int,
+  guests: GuestCount,
+  is_tight: Bool,
+) {
+  set_time_limit(3m)
+  plan = if is_tight { samples.tight(start, seed) } else { samples.bent(start, seed) }
+  expect_to_be_apart(Setting.of(Plan { ..plan, guests }))
+}
+
+test "names and counts keep apart at every waist" {
+  set_time_limit(3m)
   for y in 0..=130 by 5 {
     plan = samples.unbent(:peanut).pulled(0, Vector { y: F64(y) }, true)
-    for guests in 2..=12 {
-      expect_to_be_apart(Setting.of(Plan { ..plan, guests }).seats)
-    }
+    for guests in 2..=12 { expect_to_be_apart(Setting.of(Plan { ..plan, guests })) }
   }
 }

@@ -14,7 +14,8 @@ import ./pegs { Pegs }
 import ./pieces { Handles, Saltcellar }
 
 pub view Room() {
-  live names_at = labels.names_at(host.laid.seats)
+  live counts_at = labels.counts_at(host.laid)
+  live names_at = labels.names_at(host.laid.seats, @counts_at)
 
   <svg
     class="room"
@@ -38,6 +39,7 @@ pub view Room() {
         seat={seat}
         place={place}
         name_at={@names_at[seat]}
+        count_at={@counts_at[seat]}
         watching={playback.salt}
         mood={mood_of(seat)}
         visits={playback.counts.get(seat) else 0}
