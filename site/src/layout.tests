@@ -30,13 +30,16 @@ test "at a narrow waist, each name can be read beside its own guest" {
   tab.click("The banquet")
   tab.click("Mirror my pulls")
   drag(tab, (0.0, -150.0), (0.0, -40.0))
-  tab.resize(each(1280, 390), 800)
+
+  // A phone's names are a third larger than its other parts, so their middles are farther out.
+  (width, farthest) = each((1280, 1.6), (390, 2.0))
+  tab.resize(width, 800)
   expect_names_to_cover_nothing(tab)
 
   faces = tab.bounding_boxes(css(".guest .face > circle"))
   for seat, name in tab.bounding_boxes(css(".guest .name")) {
     distance = middle(name).distance_to(middle(faces[seat]))
-    expect distance < 1.6 * faces[seat].width
+    expect distance < farthest * faces[seat].width
     for other, face in faces {
       if other != seat {
         expect not name.overlaps(face) and middle(name).distance_to(middle(face)) > distance
@@ -84,6 +87,25 @@ test "on a tiny table and at a narrow waist, each count can be read beside its o
     distance = middle(count).distance_to(middle(faces[seat]))
     expect distance < 1.6 * faces[seat].width
     expect faces.count(face => middle(count).distance_to(middle(face)) <= distance) == 1
+  }
+}
+
+// Each name is compared with itself in a wide window, where its size is known to be 21 units.
+test "on an upright phone, every name is at least 11 pixels in size, and none is cut off" {
+  set_time_limit(3m)
+  tab = open_crowded(each(true, false))
+  tab.resize(1366, 768)
+  pixels = 21.0 * tab.bounding_box(css(".room")).width / 1160.0
+  known = tab.bounding_boxes(css(".guest .name"))
+  for width in [430, 390, 320] {
+    tab.resize(width, 844)
+    expect_names_to_cover_nothing(tab)
+    room = tab.bounding_box(css(".room"))
+    for seat, name in tab.bounding_boxes(css(".guest .name")) {
+      expect pixels * name.width / known[seat].width >= 11.0
+      expect name.x >= 0.0 and name.x + name.width <= F64(width)
+      expect name.y >= room.y and name.y + name.height <= room.y + room.height
+    }
   }
 }
 

@@ -7,9 +7,9 @@
 
 .delighted .mouth { fill: #fff; stroke-linejoin: round; }
 
-/* labels.stet leaves room for a name and a count at the largest --detail. */
+/* labels.stet leaves room for a name and a count at the largest --detail, and sets the least size. */
 text { text-anchor: middle; dominant-baseline: central; }
-.name { fill: currentColor; font: italic calc(13px + 8px * var(--detail)) var(--font-heading); }
+.name { fill: currentColor; font: italic max(13px + 8px * var(--detail), var(--least-name-size)) var(--font-heading); }
 
 .count { scale: calc(0.4 + 0.6 * var(--detail)); }
 .count circle { fill: var(--floor); stroke: currentColor; stroke-width: 2.5; }

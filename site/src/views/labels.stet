@@ -5,7 +5,9 @@ import ../rules/setting { Setting }
 import ../rules/vector { Vector }
 import ./drawing
 
-// guest.css draws names and counts largest on a phone, and these leave room for that.
+// guest.css draws names and counts larger on a phone, and these leave room for that. A name that's
+// larger still gets room in proportion.
+const usual_name_size = 25.8
 const half_letter = 8.5
 const half_line = 16.0
 const count_radius = 26.0
@@ -16,29 +18,39 @@ const half_shoulders = 36.0
 // That of a large handle or the saltcellar, on a phone.
 const piece_radius = 24.0
 
+// The size at which a name is 11 pixels in a picture that fills the window, even beside a
+// scrollbar.
+pub fn least_name_size(window_width: Int) -> F64 {
+  11.0 * drawing.width / F64(max(window_width - 16, 1))
+}
+
 pub fn head_at(place: Place) -> Vector { place.at - place.inward() * 58.0 }
 
-// The middle of each guest's count. It goes beside them, or else as near to there as it's clear.
+// The middle of each guest's count. It goes beside them, on their other side if need be, or else as
+// near to there as it's clear.
 pub fn counts_at(laid: Setting) -> List<Vector> {
   heads = laid.seats.map(head_at)
   var counts = List<Vector>()
   for seat, place in laid.seats {
     // If it can't be plainly nearest to its guest, its color still says whose it is.
-    shift = shifts.first_where(each => {
-      count = count_at(place, each)
+    (side, shift) = sided_shifts.first_where(((side, each)) => {
+      count = count_at(place, side, each)
       is_plainly_nearest(count, seat, heads) and is_readable(count, heads, counts, laid.rim)
     })
-      else shifts.first_where(each => is_readable(count_at(place, each), heads, counts, laid.rim))
-      else Shift {}
-    counts.push(count_at(place, shift))
+      else sided_shifts.first_where(
+        ((side, each)) => is_readable(count_at(place, side, each), heads, counts, laid.rim)
+      )
+      else sided_shifts[0]
+    counts.push(count_at(place, side, shift))
   }
 
   counts
 }
 
-fn count_at(place: Place, shift: Shift) -> Vector {
-  beside = place.along * 62.0 + place.inward() * 6.0
-  turned = beside * shift.around.cos() + beside.turned_right() * shift.around.sin()
+// The side is 1 for clockwise from the guest, and -1 for the other way.
+fn count_at(place: Place, side: F64, shift: Shift) -> Vector {
+  beside = place.along * (62.0 * side) + place.inward() * 6.0
+  turned = beside * shift.around.cos() + beside.turned_right() * (shift.around.sin() * side)
   head_at(place) + turned.with_length(beside.length() + shift.away)
 }
 
@@ -59,21 +71,22 @@ fn is_plainly_nearest(point: Vector, seat: Int, heads: [Vector]) -> Bool {
 }
 
 // The middle of each guest's name. It goes behind them, or else as near to there as it's clear.
-pub fn names_at(seats: [Place], counts: [Vector]) -> List<Vector> {
+pub fn names_at(laid: Setting, counts: [Vector], least_size: F64) -> List<Vector> {
+  scale = max(least_size / usual_name_size, 1.0)
   var taken = counts.map(count_area)
-  for seat, place in seats {
+  for seat, place in laid.seats {
     // In a crowd, it matters more that a name can be read than whom it's beside.
     shift = shifts.first_where(each => {
-      area = name_area(seat, place, each)
-      area.is_free(taken) and area.covers_nobody(seat, seats) and area.is_beside(seat, seats)
+      area = name_area(seat, place, scale, each)
+      area.is_free(taken) and area.is_beside(seat, laid.seats) and area.is_on_floor(seat, laid)
     })
       else shifts.first_where(each => {
-        area = name_area(seat, place, each)
-        area.is_free(taken) and area.covers_nobody(seat, seats)
+        area = name_area(seat, place, scale, each)
+        area.is_free(taken) and area.is_on_floor(seat, laid)
       })
-      else shifts.first_where(each => name_area(seat, place, each).is_free(taken))
+      else shifts.first_where(each => name_area(seat, place, scale, each).is_free(taken))
       else Shift {}
-    taken.push(name_area(seat, place, shift))
+    taken.push(name_area(seat, place, scale, shift))
   }
 
   taken[counts.size..].map(area => area.middle)
@@ -83,6 +96,7 @@ pub fn names_at(seats: [Place], counts: [Vector]) -> List<Vector> {
 data Shift { around: F64 = 0.0, away: F64 = 0.0 }
 
 const shifts = all_shifts()
+const sided_shifts = shifts.flat_map(shift => [(1.0, shift), (-1.0, shift)])
 
 // The smallest come first.
 fn all_shifts() -> List<Shift> {
@@ -97,11 +111,12 @@ fn all_shifts() -> List<Shift> {
 }
 
 // A name needs more room to the left or right of its guest, where it's end on.
-fn name_area(seat: Int, place: Place, shift: Shift) -> Area {
+fn name_area(seat: Int, place: Place, scale: F64, shift: Shift) -> Area {
   direction = place.along * shift.around.sin() - place.inward() * shift.around.cos()
   Area {
-    middle: head_at(place) + direction * (49.0 + 13.0 * direction.x.abs() + shift.away),
-    half: Vector { x: half_letter * F64(Guest.at(seat).label.size), y: half_line },
+    middle: head_at(place)
+      + direction * (39.0 + (10.0 + 13.0 * direction.x.abs()) * scale + shift.away),
+    half: Vector { x: half_letter * F64(Guest.at(seat).label.size), y: half_line } * scale,
   }
 }
 
@@ -117,14 +132,14 @@ fn Area.is_free(self, others: [Area]) -> Bool {
     )
 }
 
-// Whether it covers no other guest, and nobody's hands.
-fn Area.covers_nobody(self, seat: Int, seats: [Place]) -> Bool {
-  for other, place in seats {
+// Whether it's off the table, and covers no other guest and nobody's hands.
+fn Area.is_on_floor(self, seat: Int, laid: Setting) -> Bool {
+  for other, place in laid.seats {
     if @gap_to(place.at).length() < body_radius { return false }
     if other != seat and @gap_to(head_at(place)).length() < body_radius { return false }
   }
 
-  true
+  laid.rim.is_clear_of(@middle, rim.thickness + @half.y)
 }
 
 // Whether all of it is nearest to this guest.

@@ -6,25 +6,35 @@ test "at a starting shape that has no waist, every name is straight behind its g
   start = each(Shape.all.filter(shape => shape != :peanut))
   laid = Setting.of(Plan { ..samples.unbent(start), guests: each(2..=12) })
   (seats, counts) = (laid.seats, counts_at(laid))
-  for seat, name in names_at(seats, counts) {
-    expect counts[seat] == count_at(seats[seat], Shift {})
+  for seat, name in names_at(laid, counts, least_name_size(1280)) {
+    expect counts[seat] == count_at(seats[seat], 1.0, Shift {})
     expect (seats[seat].at - name).with_length(1.0).distance_to(seats[seat].inward()) < 1e-9
   }
 }
 
-// On a phone, a name is at most 16 wide for each letter and 30 high, and a count is 52 across.
+// At a size of 25.8, a name is at most 16 wide for each letter and 30 high. On a phone, a count is
+// 52 across.
 fn expect_to_be_apart(laid: Setting) {
   counts = counts_at(laid)
   expect_counts_to_show(laid, counts)
-  names = names_at(laid.seats, counts)
+  for window_width in [1280, 390, 320] {
+    size = least_name_size(window_width)
+    expect size * F64(window_width) / 1160.0 >= 11.0
+    expect_names_to_show(names_at(laid, counts, size), counts, max(size / 25.8, 1.0))
+  }
+}
+
+fn expect_names_to_show(names: [Vector], counts: [Vector], scale: F64) {
+  half_widths = List.filled_by(names.size, seat => 8.0 * scale * F64(Guest.at(seat).label.size))
+  half_height = 15.0 * scale
   for seat, name in names {
-    half_width = 8.0 * F64(Guest.at(seat).label.size)
+    expect name.x.abs() + half_widths[seat] <= 580.0 and name.y.abs() + half_height <= 430.0
     for other, count in counts {
       (to_count, to_name) = (count - name, names[other] - name)
-      expect to_count.x.abs() > half_width + 26.0 or to_count.y.abs() > 15.0 + 26.0
+      expect to_count.x.abs() > half_widths[seat] + 26.0 or to_count.y.abs() > half_height + 26.0
       expect other == seat
-        or to_name.x.abs() > half_width + 8.0 * F64(Guest.at(other).label.size)
-        or to_name.y.abs() > 30.0
+        or to_name.x.abs() > half_widths[seat] + half_widths[other]
+        or to_name.y.abs() > 2.0 * half_height
     }
   }
 }

@@ -14,12 +14,23 @@ import ./pegs { Pegs }
 import ./pieces { Handles, Saltcellar }
 
 pub view Room() {
+  var window_width = Window.size().0
+
+  live least_name_size = labels.least_name_size(@window_width)
   live counts_at = labels.counts_at(host.laid)
-  live names_at = labels.names_at(host.laid.seats, @counts_at)
+  live names_at = labels.names_at(host.laid, @counts_at, @least_name_size)
+
+  task follow_window {
+    loop {
+      await Window.wait_for(["resize"])
+      @window_width = Window.size().0
+    }
+  }
 
   <svg
     class="room"
     class.may-aim={host.may_aim}
+    style.--least-name-size="{@least_name_size}px"
     viewBox={drawing.view_box}
     role="group"
     aria-label="The table"
