@@ -5,6 +5,7 @@ import ./plan { Plan, Spot }
 import ./setting { Setting }
 import ./shape { Handle }
 import ./vector { Vector }
+import ./win { Win }
 
 const spacing = 10
 const farthest = 100
@@ -35,7 +36,7 @@ pub type Peg {
   pub readonly plan: Plan,
   pub readonly at: Vector,
 }
-  claim @plan == @question.plan.pulled(@handle, @by.vector(), @question.is_mirrored)
+  claim @plan == @question.bent(@handle, @by)
   claim is_accepted_and_fair(@question.dinner, @plan)
   claim identical(@at, @plan.knots()[@handle].at)
 
@@ -46,8 +47,7 @@ spec fn is_accepted_and_fair(dinner: Dinner?, plan: Plan) -> Bool {
 }
 
 fn Peg.of(question: Question, handle: Handle, by: Spot) -> Peg? {
-  spec bent = question.plan.pulled(handle, by.vector(), question.is_mirrored)
-  claim (result is not none) == is_accepted_and_fair(question.dinner, bent)
+  claim (result is not none) == is_accepted_and_fair(question.dinner, question.bent(handle, by))
   claim if result is some(peg) {
     peg.question == question and peg.handle == handle and peg.by == by
   }
@@ -62,19 +62,52 @@ fn Peg.of(question: Question, handle: Handle, by: Spot) -> Peg? {
   Peg { question, handle, by, plan, at: laid.knots[handle].at }
 }
 
+spec fn Question.bent(self, handle: Handle, by: Spot) -> Plan {
+  @plan.pulled(handle, by.vector(), @is_mirrored)
+}
+
 pub fn Question.is_fair_unbent(self) -> Bool { Peg.of(self, 0, Spot {}) is not none }
 
 // The fair ones among these bends of one handle.
 pub fn Question.pegs_of(self, handle: Handle, tried: [Spot]) -> List<Peg> {
+  claim every peg in result {
+    peg.question == self and peg.handle == handle and tried.has(peg.by)
+  }
+
+  claim every by in tried {
+    if is_accepted_and_fair(@dinner, @bent(handle, by)) {
+      any peg in result { peg.by == by }
+    }
+  }
+
   tried.filter_map(by => Peg.of(self, handle, by))
 }
 
+// Nobody follows a peg only to be refused, or to miss the win.
+pub proof fn a_peg_wins(peg: Peg, dinner: Dinner, laid: Setting) {
+  require peg.question.dinner == dinner, Setting.of(peg.plan) succeeds
+  require identical(laid, Setting.of(peg.plan))
+  claim (dinner.lay(peg.plan) succeeds) and Win.of(dinner, laid) is not none
+}
+
 // The peg of the shortest bend.
-pub fn smallest(pegs: [Peg]) -> Peg? { pegs.min_by(peg => peg.rank_from(Spot {})) }
+pub fn smallest(pegs: [Peg]) -> Peg? {
+  claim (result is none) == pegs.is_empty()
+  claim if result is some(chosen) {
+    (any peg in pegs { identical(peg, chosen) })
+      and every peg in pegs { chosen.rank_from(Spot {}) <= peg.rank_from(Spot {}) }
+  }
+
+  pegs.min_by(peg => peg.rank_from(Spot {}))
+}
 
 // The peg that a handle snaps onto, when it's dragged from `start` toward `wanted`. A handle stops
 // short of the wall, so it may be near a peg when the pointer isn't, or the other way round.
 pub fn snap(pegs: [Peg], handle: Handle, start: Vector, wanted: Vector) -> Peg? {
+  claim if result is some(chosen) {
+    chosen.handle == handle and any peg in pegs { identical(peg, chosen) }
+  }
+
   by = Spot.near(wanted - start)
   if by == Spot {} { return none }
   if nearest(pegs, handle, by) is some(peg) { return peg }

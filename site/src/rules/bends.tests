@@ -1,5 +1,6 @@
 import ./plan { Coordinate }
-import ./shape { handle_count }
+import ./samples
+import ./shape { Shape, handle_count }
 
 const opening = Plan {
   shape: :ellipse,
@@ -111,4 +112,21 @@ test "a peg beyond where a handle stops can be reached, and a handle at the wall
   pegs = pegs_at(0, [(0, -50), (0, -60)])
   expect snapped(pegs, 0, 0.0, -60.0) == Spot { y: -60 }
   expect snapped(pegs[1..], 0, 0.0, -150.0) == Spot { y: -60 }
+}
+
+test "on any table, a peg is just where its bend takes the handle, and a drag there takes it" (
+  start: Shape,
+  seed: Int,
+  handle: Handle,
+  is_mirrored: Bool,
+) {
+  set_time_limit(3m)
+  plan = Plan { ..samples.bent(start, seed), guests: 2, reach: 140, bounces: 12 }
+  from = plan.knots()[handle].at
+  tried = offsets.chunks(20).map(few => few[seed.floor_mod(few.size)])
+  pegs = Question { dinner: none, plan, is_mirrored }.pegs_of(handle, tried)
+  for peg in pegs {
+    expect peg.at.distance_to(from + peg.by.vector()) < 1e-6
+    expect snap(pegs, handle, from, peg.at)?.plan == peg.plan
+  }
 }

@@ -67,6 +67,10 @@ task try_every_bend {
 }
 
 fn search(asked: Question) -> Answer {
+  // His search neither lays a table nor saves a step.
+  claim never uses Storage.set
+  claim host.try_out never called
+
   if asked.is_fair_unbent() { return :already_fair }
 
   // A stopped search ends its workers, so he doesn't start any for each step of a drag.

@@ -37,6 +37,7 @@ pub live may_aim = @dinner?.may_aim else true
 
 tested claim if @dinner is some(dinner) { dinner.allows(@plan) and dinner.allows(@kept) }
 tested claim @may_move_salt or @laid.salt == @plan.salt.vector()
+
 tested claim if @dinner is some(dinner) and (butler.is_asked or carpenter.is_asked) {
   progress.standing_of(dinner) != :unhelped
 }

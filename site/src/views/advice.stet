@@ -90,7 +90,11 @@ fn report(answer: Answer) -> Text {
 
 pub view Dial() {
   if butler.fair_aims is some(aims) {
-    <g class="dial" class.sheer={not carpenter.pegs.is_empty()} transform={drawing.move_to(host.laid.salt)}>
+    <g
+      class="dial"
+      class.sheer={not carpenter.pegs.is_empty()}
+      transform={drawing.move_to(host.laid.salt)}
+    >
       <circle r={dial_radius + 9.0}/>
       <path d={aims.map(tick).join(" ")}/>
     </g>

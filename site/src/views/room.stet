@@ -58,7 +58,11 @@ pub view Room() {
     }
     if playback.stage == :aiming {
       <Pegs/>
-      <polyline class="chalk" class.bold={not carpenter.pegs.is_empty()} points={drawing.pairs(host.outcome.shot.trail(F64.infinity()))}/>
+      <polyline
+        class="chalk"
+        class.bold={not carpenter.pegs.is_empty()}
+        points={drawing.pairs(host.outcome.shot.trail(F64.infinity()))}
+      />
     }
     if host.may_bend { <Handles/> }
     <Saltcellar/>
