@@ -49,6 +49,22 @@ test "a change in another tab takes his answer away at once, and his bend shows 
   expect counts(first) == [8, 9, 8, 8, 8, 8]
 }
 
+test "a change in the middle of his search gets a whole answer, even if it's undone at once" {
+  set_time_limit(3m)
+  tab = open_tab("/")
+  tab.click("Ask the carpenter")
+  wait(125ms)
+  expect_to_be_searching(tab)
+  tab.click("Turn right 1°")
+  is_undone = each(false, true)
+  if is_undone {
+    wait(15ms)
+    tab.click("Undo")
+  }
+
+  expect answer(tab) == "{if is_undone { 105 } else { 112 }} bends are fair from here."
+}
+
 test "with mirrored pulls, his bend is mirrored too" {
   set_time_limit(3m)
   tab = open_tab("/")

@@ -7,7 +7,8 @@ import ./hand
 import ./host
 import ./progress
 
-const bends_a_frame = 24
+// A job is small, so that little work is wasted when the table changes.
+const bends_a_job = 32
 
 pub type Answer = searching | already_fair | pegs(List<Peg>)
 
@@ -56,41 +57,56 @@ pub fn make_smallest_bend() {
   host.change(peg.plan)
 }
 
-task try_every_bend {
+task take_question {
   run while @is_asked
   restart on @question
 
-  @survey = none
-  asked = @question
-  found = await search(asked)
-  @survey = Survey { of: asked, answer: found }
+  @survey = Survey { of: @question, answer: :searching }
 }
 
-fn search(asked: Question) -> Answer {
+// This isn't restarted at each change, since that would end its workers, and new ones are slow.
+task try_every_bend {
+  run while @is_asked
+
+  loop {
+    await until @survey?.answer is some(:searching)
+    asked = @survey?.of else continue
+    found = await search(asked) else continue
+    if @survey?.of == asked { @survey = Survey { of: asked, answer: found } }
+  }
+}
+
+// This gives up, and returns none, if the question changes meanwhile.
+fn search(asked: Question) -> Answer? {
   // His search neither lays a table nor saves a step.
   claim never uses Storage.set
   claim host.try_out never called
 
   if asked.is_fair_unbent() { return :already_fair }
 
-  // A stopped search ends its workers, so he doesn't start any for each step of a drag.
+  // He lets a drag come to rest first.
   await sleep(100ms)
-  shares = await all_of(
-    List.filled_by(handle_count, i => Handle(i)),
-    handle => await worker.run(() => asked.pegs_of(handle, bends.offsets)),
-  )
-
+  handles = List.filled_by(handle_count, i => Handle(i))
   var found = List<Peg>()
-  for handle, share in shares { found.extend(share else await search_here(asked, handle)) }
+  for share in await all_of(handles, handle => await search_handle(asked, handle)) {
+    found.extend(try share)
+  }
+
   :pegs(found)
 }
 
-// A worker's script can't be loaded if the page has gone offline. Then he works between frames.
-fn search_here(asked: Question, handle: Handle) -> List<Peg> {
+fn search_handle(asked: Question, handle: Handle) -> List<Peg>? {
   var found = List<Peg>()
-  for few in bends.offsets.chunks(bends_a_frame) {
-    _ = await Window.next_frame()
-    found.append(asked.pegs_of(handle, few))
+  for few in bends.offsets.chunks(bends_a_job) {
+    if @survey?.of != asked { return none }
+
+    if await worker.run(() => asked.pegs_of(handle, few)) is some(fair) {
+      found.extend(fair)
+    } else {
+      // A worker's script can't be loaded if the page has gone offline, so he works between events.
+      await sleep(1ms)
+      found.append(asked.pegs_of(handle, few))
+    }
   }
 
   found
