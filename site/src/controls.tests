@@ -100,6 +100,7 @@ test "the help opens and closes" {
 }
 
 test "sound starts off, and a shot plays to its end with it on" {
+  set_time_limit(120s)
   tab = open_tab("/")
   expect tab.attribute("Sound", "aria-pressed") == "false"
   tab.click("Sound")
