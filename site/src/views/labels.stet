@@ -1,6 +1,6 @@
 // Where each guest's head, count and name are drawn.
 import ../rules/guests { Guest }
-import ../rules/rim { Place, Rim }
+import ../rules/rim { Place }
 import ../rules/setting { Setting }
 import ../rules/vector { Vector }
 import ./drawing
@@ -15,8 +15,8 @@ const count_radius = 26.0
 const body_radius = 28.0
 const half_shoulders = 36.0
 
-// That of a large handle or the saltcellar, on a phone.
-const piece_radius = 24.0
+// How far a count keeps from a handle or the salt, either of which can be anywhere on the rim.
+const piece_room = 24.0 + count_radius
 
 // The size at which a name is 11 pixels in a picture that fills the window, even beside a
 // scrollbar.
@@ -32,14 +32,24 @@ pub fn counts_at(laid: Setting) -> List<Vector> {
   heads = laid.seats.map(head_at)
   var counts = List<Vector>()
   for seat, place in laid.seats {
-    // If it can't be plainly nearest to its guest, its color still says whose it is.
+    // If it can't be plainly nearest to its guest, its color still says whose it is. Deep in a
+    // notch, the only room may be on the cloth.
     (side, shift) = sided_shifts.first_where(((side, each)) => {
       count = count_at(place, side, each)
-      is_plainly_nearest(count, seat, heads) and is_readable(count, heads, counts, laid.rim)
+      is_plainly_nearest(count, seat, heads)
+        and has_room(count, heads, counts)
+        and laid.rim.is_clear_of(count, piece_room)
     })
-      else sided_shifts.first_where(
-        ((side, each)) => is_readable(count_at(place, side, each), heads, counts, laid.rim)
-      )
+      else sided_shifts.first_where(((side, each)) => {
+        count = count_at(place, side, each)
+        has_room(count, heads, counts) and laid.rim.is_clear_of(count, piece_room)
+      })
+      else sided_shifts.first_where(((side, each)) => {
+        count = count_at(place, side, each)
+        has_room(count, heads, counts)
+          and count.distance_to(laid.salt) >= piece_room
+          and laid.rim.surrounds(count, piece_room)
+      })
       else sided_shifts[0]
     counts.push(count_at(place, side, shift))
   }
@@ -58,12 +68,10 @@ fn count_area(count: Vector) -> Area {
   Area { middle: count, half: Vector { x: count_radius, y: count_radius } }
 }
 
-// The handles and the salt can be anywhere on the rim, so a count keeps away from all of it.
-fn is_readable(count: Vector, heads: [Vector], others: [Vector], table_rim: Rim) -> Bool {
+fn has_room(count: Vector, heads: [Vector], others: [Vector]) -> Bool {
   heads.all(head => head.distance_to(count) >= half_shoulders + count_radius)
     and others.all(other => other.distance_to(count) >= 2.0 * count_radius + 4.0)
     and count_area(count).is_free([])
-    and table_rim.is_clear_of(count, piece_radius + count_radius)
 }
 
 fn is_plainly_nearest(point: Vector, seat: Int, heads: [Vector]) -> Bool {

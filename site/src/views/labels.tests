@@ -68,3 +68,8 @@ test "names and counts keep apart at every waist" {
     for guests in 2..=12 { expect_to_be_apart(Setting.of(Plan { ..plan, guests })) }
   }
 }
+
+test "so they do when a guest is deep in a notch, with no room on the floor" {
+  plan = samples.bent(:peanut, each(336, 579, 1696, 1726))
+  expect_to_be_apart(Setting.of(Plan { ..plan, guests: 12 }))
+}
