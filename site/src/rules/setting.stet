@@ -52,16 +52,23 @@ pub type Outcome { pub readonly shot: Shot, visits: List<List<F64>>, pub readonl
     mine.size > 0 and every theirs in @visits { mine.size - theirs.size <= 1 }
   }
 
+// The table's own shot, which is the only one that wins a dinner or that the helpers judge.
 pub fn Setting.pass_salt(self, aim: Aim) -> Outcome {
+  claim identical(result, @pass_salt_for(aim, @plan.bounces))
+
+  @pass_salt_for(aim, @plan.bounces)
+}
+
+pub fn Setting.pass_salt_for(self, aim: Aim, bounces: Size) -> Outcome {
   // An aim is in tenths of a degree, and a heading in millionths.
-  claim identical(result.shot, Shot.across(@rim, @salt, aim * 100_000, @plan.bounces))
+  claim identical(result.shot, Shot.across(@rim, @salt, aim * 100_000, bounces))
   claim result.visits.size == @plan.guests
   claim result.verdict == fairness.judge(result.counts())
   claim every seat, visits in result.visits {
     identical(visits, @reach_of(seat).visits(result.shot))
   }
 
-  shot = Shot.across(@rim, @salt, aim * angle.degree / 10, @plan.bounces)
+  shot = Shot.across(@rim, @salt, aim * angle.degree / 10, bounces)
   visits = List.filled_by(@seats.size, seat => @reach_of(seat).visits(shot))
   Outcome { shot, visits, verdict: fairness.judge(visits.map(each => each.size)) }
 }
