@@ -16,6 +16,11 @@ pub fn pass_and_skip(tab: BrowserTab) {
   tab.click("Skip to the end")
 }
 
+pub fn roll_and_skip(tab: BrowserTab) {
+  tab.click("Roll on")
+  tab.click("Skip to the end")
+}
+
 pub fn number(tab: BrowserTab, selector: Str, attribute: Str) -> F64 {
   tab.attribute(css(selector), attribute)?.to_float() else panic("{selector} has no {attribute}")
 }

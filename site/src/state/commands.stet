@@ -8,6 +8,7 @@ import ./sharing
 
 pub table Command | label: Str                  | keys: Str {
   pass            | "Pass the salt, or skip"    | "p"
+  roll_on         | "Roll on"                   | "r"
   left            | "Turn left 1°"              | "left"
   right           | "Turn right 1°"             | "right"
   small_left      | "Turn left 0.1°"            | "shift+left"
@@ -28,6 +29,7 @@ pub live all = Command.all.map(id => shortcuts.Command { id, label: id.label, ke
 
 pub fn is_available(command: Command) -> Bool {
   match command {
+    :roll_on => playback.can_roll_on
     :undo => host.history.can_undo()
     :redo => host.history.can_redo()
     :cancel => hand.held is not none
@@ -45,6 +47,7 @@ pub fn hear(event: KeyEvent) {
 pub fn run(command: Command) {
   match command {
     :pass => playback.start_or_skip()
+    :roll_on => playback.roll_on()
     :left => host.turn(-10)
     :right => host.turn(10)
     :small_left => host.turn(-1)

@@ -1,6 +1,7 @@
 // Plays the shot out. Its whole course is known from the start, so this only keeps how far along it
-// is.
+// is, and how far it has been rolled on.
 import ../rules/pace { Distance }
+import ../rules/rolling { Total }
 import ../rules/win { Win }
 import ./chimes
 import ./host
@@ -11,12 +12,25 @@ pub type Stage = aiming | rolling | finished
 pub var stage = Stage.aiming
 var distance: Distance = 0.0
 
+// This is none until the shot is rolled on. It's kept out of the plan, so that nothing saves it.
+var rolled_to: Total? = none
+
+pub live total: Total = @rolled_to else host.plan.bounces
+pub live can_roll_on = @stage == :finished and rolling.after_roll(@total) is not none
+
+// The shot that's shown. The table's own is `host.outcome`.
+pub live outcome = if @rolled_to is some(longer) {
+  host.laid.pass_salt_for(host.plan.aim, longer)
+} else {
+  host.outcome
+}
+
 // The string that the salt has left so far, and where the salt is.
-pub live trail = if @stage == :aiming { [] } else { host.outcome.shot.trail(@distance) }
+pub live trail = if @stage == :aiming { [] } else { @outcome.shot.trail(@distance) }
 pub live salt = @trail.last() else host.laid.salt
 
 pub live bounces = if @stage == :finished {
-  host.outcome.shot.legs.size
+  @outcome.shot.legs.size
 } else {
   max(@trail.size - 2, 0)
 }
@@ -24,18 +38,32 @@ pub live bounces = if @stage == :finished {
 pub live counts = if @stage == :aiming {
   List.filled(host.plan.guests, Size(0))
 } else {
-  host.outcome.counts_after(@distance)
+  @outcome.counts_after(@distance)
 }
 
-tested claim if @stage == :finished { @counts == host.outcome.counts() }
+tested claim if @stage == :finished { @counts == @outcome.counts() }
+tested claim if @stage == :aiming { @rolled_to is none }
 
 pub fn start_or_skip() {
   if @stage == :rolling { finish() } else { start() }
 }
 
 fn start() {
+  @rolled_to = none
+  set_off(0.0)
+}
+
+pub fn roll_on() {
+  if @stage != :finished { return }
+  longer = rolling.after_roll(@total) else return
+  stopped_at = @outcome.shot.length()
+  @rolled_to = longer
+  set_off(stopped_at)
+}
+
+fn set_off(from: Distance) {
   host.forget_refusal()
-  @distance = 0.0
+  @distance = from
   @stage = :rolling
   if Window.matches_media("(prefers-reduced-motion: reduce)") { finish() }
 }
@@ -43,21 +71,27 @@ fn start() {
 fn finish() {
   @distance = F64.infinity()
   @stage = :finished
-  if host.outcome.verdict != :fair { return }
+  if @outcome.verdict != :fair { return }
 
   chimes.toast(host.plan.guests)
+
+  // A dinner's number of bounces is one of its rules.
+  if @rolled_to is not none { return }
   if host.dinner is some(dinner) and Win.of(dinner, host.laid) is some(win) {
     progress.note_fair(win)
   }
 }
 
-pub fn clear() { @stage = :aiming }
+pub fn clear() {
+  @stage = :aiming
+  @rolled_to = none
+}
 
 task roll {
   run while @stage == :rolling
 
   var last_frame = await Window.next_frame()
-  while @distance < host.outcome.shot.length() {
+  while @distance < @outcome.shot.length() {
     now = await Window.next_frame()
     advance(now - last_frame)
     last_frame = now
@@ -67,9 +101,9 @@ task roll {
 }
 
 fn advance(gap: F64) {
-  before = host.outcome.counts_after(@distance)
+  before = @outcome.counts_after(@distance)
   @distance = pace.after_frame(@distance, gap)
-  for seat, count in host.outcome.counts_after(@distance) {
+  for seat, count in @outcome.counts_after(@distance) {
     if count > before[seat] { chimes.ring(seat) }
   }
 }

@@ -22,12 +22,16 @@ pub view Announcer() {
         :finished => <Result/>
       }
     </div>
+    // This goes by the table's own shot, since rolling on neither wins a dinner nor loses one.
     if playback.stage == :finished
         and host.outcome.verdict == :fair
         and host.dinner?.next() is some(next) {
       <button class="next" on.click={host.open_dinner(next)}>
         "Next dinner" <Icon name={icons.arrow_right}/>
       </button>
+    }
+    if playback.stage == :finished {
+      <button disabled={not playback.can_roll_on} on.click={playback.roll_on()}>"Roll on"</button>
     }
     // This is one button throughout, so that it keeps the focus as its job changes.
     <button class="primary" on.click={playback.start_or_skip()}>
@@ -48,11 +52,11 @@ view Forecast() {
 }
 
 view Result() {
-  live is_fair = host.outcome.verdict == :fair
+  live is_fair = playback.outcome.verdict == :fair
 
   <News
     headline={if @is_fair { "Dinner is fair!" } else { "Dinner isn't fair" }}
-    detail={words.explain(host.outcome.verdict, playback.counts)}
+    detail={words.explain(playback.outcome.verdict, playback.counts)}
     tone={if @is_fair { :good } else { :bad }}
   />
 }

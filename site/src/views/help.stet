@@ -24,6 +24,10 @@ pub view Help() {
           " when every guest has a visit, and the counts differ by at most one."
         </li>
         <li>
+          <b>"Roll on"</b>
+          " once a shot has ended, or press R, and the salt makes 12 more bounces, up to 180 in all. The whole string is judged afresh, but the table doesn't change, and extra bounces can't win one of the six dinners."
+        </li>
+        <li>
           <b>"Stuck?"</b>
           " Ask the butler, and he marks the fair aims in green. Mirror your pulls to stretch the round table into an ellipse."
         </li>

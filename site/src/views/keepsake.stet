@@ -5,7 +5,8 @@ import ./drawing
 
 pub fn svg(laid: Setting, trail: [Vector]) -> Text {
   edge = drawing.closed_path(laid.rim.curves)
-  lines = List.filled_by(trail.size - 1, leg => thread(trail[leg..leg + 2], leg, laid.plan.bounces))
+  legs = trail.size - 1
+  lines = List.filled_by(legs, leg => thread(trail[leg..leg + 2], leg, legs))
 
   """
     <svg xmlns="http://www.w3.org/2000/svg" viewBox="-500 -380 1000 760">

@@ -85,7 +85,7 @@ fn point_of(event: PointerEvent) -> Vector {
 
 fn mood_of(seat: Int) -> Mood {
   if playback.stage != :finished { return :waiting }
-  if host.outcome.verdict == :fair { return :delighted }
+  if playback.outcome.verdict == :fair { return :delighted }
   if fairness.is_slighted(playback.counts, seat) { :put_out } else { :pleased }
 }
 
@@ -125,7 +125,7 @@ view String() {
   <g class="string">
     for leg, to in playback.trail[min(1, playback.trail.size)..] key leg {
       from = playback.trail[leg]
-      hue = drawing.string_hue(leg, host.plan.bounces)
+      hue = drawing.string_hue(leg, playback.total)
       <line x1={from.x} y1={from.y} x2={to.x} y2={to.y} stroke="hsl({hue} 95% 74%)"/>
       <circle cx={from.x} cy={from.y} r="3"/>
     }
