@@ -162,6 +162,57 @@ test "Undo and Redo outlast a roll, and using one forgets it, even as the salt r
   expect tally(tab) == "0 of 48 bounces" and news(tab)[0] == "Take aim"
 }
 
+// Supper opens at 4°.
+fn pass_at_supper(degrees: Int) -> BrowserTab {
+  tab = open_tab("/")
+  tab.click("Six dinners")
+  for _ in 4..degrees { tab.click("Turn right 1°") }
+  pass_and_skip(tab)
+  tab
+}
+
+fn score(tab: BrowserTab) -> List<Text> { tab.texts(css(".score, .unaided")) }
+
+test "a dinner's shot can be rolled on, and leaving the dinner forgets that" {
+  tab = pass_at_supper(4)
+  expect counts(tab) == [4, 0, 1, 4, 0] and news(tab)[1] == "The salt never reached Bo or Edie."
+  roll_and_skip(tab)
+  expect counts(tab) == [4, 4, 1, 4, 1] and tally(tab) == "36 of 36 bounces"
+  expect news(tab) == ["Dinner isn't fair", "Ada had 4 visits, and Cleo only 1."]
+
+  tab.click("The far corners")
+  tab.click("Supper for five")
+  expect tally(tab) == "0 of 24 bounces"
+}
+
+test "a dinner that's only fair once it's rolled on isn't won, and can still earn its star" {
+  tab = pass_at_supper(11)
+  expect counts(tab) == [3, 2, 2, 2, 1]
+  roll_and_skip(tab)
+  expect news(tab) == [
+    "Dinner is fair!",
+    "Every guest had 3 or 4 visits.",
+    "But a win has to be fair at 24 bounces.",
+  ]
+  expect score(tab) == ["0 of 6 made fair", "0 of 6 unaided"] and not tab.is_visible("Next dinner")
+
+  for _ in 0..3 { tab.click("Turn left 1°") }
+  pass_and_skip(tab)
+  expect score(tab) == ["1 of 6 made fair", "1 of 6 unaided"]
+}
+
+test "a dinner that's won stays won, however its roll turns out" {
+  tab = pass_at_supper(8)
+  roll_and_skip(tab)
+  expect news(tab) == ["Dinner isn't fair", "Ada had 4 visits, and Bo only 2."]
+  expect score(tab) == ["1 of 6 made fair", "1 of 6 unaided"] and tab.is_visible("Next dinner")
+
+  roll_and_skip(tab)
+  expect news(tab) == ["Dinner is fair!", "Every guest had 3 or 4 visits."]
+  tab.click("Next dinner")
+  expect tally(tab) == "0 of 40 bounces"
+}
+
 test "rolling on takes a refusal off the screen" {
   tab = open_tab("/")
   tab.click("Six dinners")

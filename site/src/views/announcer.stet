@@ -59,6 +59,9 @@ view Result() {
     detail={words.explain(playback.outcome.verdict, playback.counts)}
     tone={if @is_fair { :good } else { :bad }}
   />
+  if @is_fair and host.dinner is not none and host.outcome.verdict != :fair {
+    <p>"But a win has to be fair at {host.plan.bounces} bounces."</p>
+  }
 }
 
 type Tone = plain | good | bad
