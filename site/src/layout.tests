@@ -1,6 +1,6 @@
 // Measures the page in Chromium, for things that cover each other or are off the screen.
 import test_tabs { BoundingBox, BrowserTab, css, open_tab, wait }
-import ./helpers { drag, pass_and_skip }
+import ./helpers { drag, pass_and_skip, roll_and_skip }
 import ./rules/link
 import ./rules/plan { Plan }
 import ./rules/samples
@@ -162,4 +162,32 @@ test "so they are in any wide window, with the tallest table, the longest verdic
   pass_and_skip(tab)
   expect tab.is_visible("Next dinner")
   expect_to_be_in_view(tab, width, height)
+}
+
+fn expect_buttons_to_fit(tab: BrowserTab, width: Int, height: Int, labels: [Text]) {
+  expect tab.texts(css(".announcer button")) == labels
+  expect_to_be_in_view(tab, width, height)
+  boxes = tab.bounding_boxes(css(".news > *, .announcer button"))
+  for i, box in boxes { expect not boxes[..i].any(other => box.overlaps(other)) }
+  for label in labels { expect not tab.overflows_horizontally(label) }
+}
+
+test "the verdict and every button are whole and apart, before and after a roll" {
+  set_time_limit(3m)
+  (width, height) =
+    each((1366, 768), (390, 844), (844, 390), (320, 568), (568, 320), (600, 900), (1024, 600))
+  tab = open_tab("/")
+  tab.click("Six dinners")
+  for _ in 0..4 { tab.click("Turn right 1°") }
+  tab.resize(width, height)
+  pass_and_skip(tab)
+  expect_buttons_to_fit(tab, width, height, ["Next dinner", "Roll on", "Pass it again"])
+  roll_and_skip(tab)
+  expect_buttons_to_fit(tab, width, height, ["Next dinner", "Roll on", "Pass it again"])
+
+  for _ in 0..3 { tab.press("right") }
+  pass_and_skip(tab)
+  roll_and_skip(tab)
+  expect tab.is_visible("But a win has to be fair at 24 bounces.")
+  expect_buttons_to_fit(tab, width, height, ["Roll on", "Pass it again"])
 }

@@ -23,16 +23,18 @@ button { flex: none; min-height: 2.9rem; font-size: 1rem; font-weight: 600; }
 
 /* The room for the words is fixed, so that the button doesn't move as they change. */
 @media (max-width: 36rem) {
-  .announcer { flex-direction: column; align-items: stretch; padding: 0.75rem; }
-  .news { order: 2; min-height: 4.4rem; text-align: center; }
-  .next { order: 1; }
+  .announcer { flex-wrap: wrap; gap: 0.5rem; padding: 0.75rem; }
+  .news { order: 2; flex-basis: 100%; min-height: 4.4rem; text-align: center; }
+  button { flex: auto; }
+  .primary { min-width: auto; }
+  .next { order: 1; flex-basis: 100%; }
 }
 
 /* On a phone held sideways this is in the corner, and its words grow upward from the buttons. */
 @media (max-height: 34rem) and (min-aspect-ratio: 3 / 2) {
   .announcer {
     grid-area: announcer;
-    flex-flow: row wrap;
+    flex-wrap: wrap;
     gap: 0.4rem;
     width: 100%;
     margin: 0 0 0.5rem;
@@ -43,6 +45,12 @@ button { flex: none; min-height: 2.9rem; font-size: 1rem; font-weight: 600; }
   .news { flex-basis: 100%; min-height: 0; text-align: center; }
   h2 { margin: 0; font-size: 1.1rem; }
   p { font-size: 0.8rem; line-height: 1.25; }
-  button { flex: 1; min-height: 2.5rem; padding-inline: 0.5rem; font-size: 0.9rem; }
-  .primary { min-width: 0; }
+  button, .next { flex: auto; min-height: 2.5rem; padding-inline: 0.35rem; font-size: 0.9rem; }
+  .primary { min-width: auto; }
+}
+
+/* Three buttons only fit in a narrow row, and leave room for the verdict, without their icons. */
+@media (min-width: 36.01rem) and (max-width: 72rem), (max-height: 34rem) and (min-aspect-ratio: 3 / 2) {
+  .next, .next ~ button { min-width: auto; font-size: 0.9rem; }
+  :is(.next, .next ~ button) :global(svg) { display: none; }
 }
