@@ -191,3 +191,23 @@ test "the verdict and every button are whole and apart, before and after a roll"
   expect tab.is_visible("But a win has to be fair at 24 bounces.")
   expect_buttons_to_fit(tab, width, height, ["Roll on", "Pass it again"])
 }
+
+// The salt runs to and fro through a narrow waist, and passes the guests there on every leg.
+test "a count of three digits fits its badge and the tally" {
+  set_time_limit(3m)
+  waisted = samples.unbent(:peanut).pulled(0, Vector { y: 90.0 }, true)
+  tab = open_tab("/?table={link.write(Plan { ..waisted, aim: 900, guests: 12, reach: 140 })}")
+  pass_and_skip(tab)
+  for _ in 0..7 { roll_and_skip(tab) }
+  expect tab.texts(css(".tally .visits"))[0] == "180"
+  for width in [1366, 320] {
+    tab.resize(width, 768)
+    wait(1s)
+    badges = tab.bounding_boxes(css(".count circle"))
+    for seat, digits in tab.bounding_boxes(css(".count text")) {
+      expect digits.width < 0.85 * badges[seat].width
+    }
+
+    expect not tab.overflows_horizontally(css(".tally li:first-child .visits"))
+  }
+}

@@ -14,6 +14,7 @@ text { text-anchor: middle; dominant-baseline: central; }
 .count { scale: calc(0.4 + 0.6 * var(--detail)); }
 .count circle { fill: var(--floor); stroke: currentColor; stroke-width: 2.5; }
 .count text { fill: var(--foreground); font: 700 21px var(--font-sans); }
+.count .long { font-size: 16px; }
 
 @media (prefers-reduced-motion: no-preference) {
   .count { animation: pop 350ms ease-out; }

@@ -47,7 +47,7 @@ pub view Diner(
       // A new key starts the badge's pop again at each visit.
       <g class="count" key={visits}>
         <circle r="19"/>
-        <text>"{visits}"</text>
+        <text class.long={visits >= 100}>"{visits}"</text>
       </g>
     </g>
   </g>
