@@ -37,6 +37,14 @@ pub fn Reach.visits(self, shot: Shot) -> List<F64> {
   distances
 }
 
+pub proof fn longer_visits_no_less(reach: Reach, short: Shot, long: Shot) {
+  require identical(short.start, long.start) and short.legs.size <= long.legs.size
+  require every i, leg in short.legs { identical(long.legs[i], leg) }
+  claim reach.visits(short).size <= reach.visits(long).size
+
+  prove identical(long.legs, short.legs + long.legs[short.legs.size..])
+}
+
 // The end is tested by itself, so that rounding can't put it within reach on a leg that missed.
 fn Reach.is_touched_by(self, leg: Leg) -> Bool {
   @holds(leg.hit.at) or @holds(@center.nearest_between(leg.from, leg.hit.at))

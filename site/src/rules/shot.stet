@@ -53,6 +53,36 @@ pub fn Shot.across(table_rim: Rim, start: Vector, aim: Angle, bounces: Size) -> 
   Shot { start, legs }
 }
 
+// Asking for more bounces changes none of the earlier ones.
+pub proof fn longer_begins_alike(table_rim: Rim, start: Vector, aim: Angle, few: Size, more: Size) {
+  require few <= more
+
+  spec short = Shot.across(table_rim, start, aim, few)
+  spec long = Shot.across(table_rim, start, aim, more)
+  claim short.legs.size <= long.legs.size
+  claim every i, leg in short.legs { identical(long.legs[i], leg) }
+
+  first_legs_agree(table_rim, start, aim, few, more, short.legs.size)
+}
+
+proof fn first_legs_agree(
+  table_rim: Rim,
+  start: Vector,
+  aim: Angle,
+  few: Size,
+  more: Size,
+  legs: Size,
+) {
+  spec short = Shot.across(table_rim, start, aim, few)
+  spec long = Shot.across(table_rim, start, aim, more)
+
+  require few <= more and legs <= short.legs.size
+
+  claim legs <= long.legs.size and every i in 0..legs { identical(long.legs[i], short.legs[i]) }
+
+  if legs > 0 { first_legs_agree(table_rim, start, aim, few, more, legs - 1) }
+}
+
 pub fn Shot.length(self) -> F64 { @legs.sum(leg => leg.length()) }
 
 // The start, each bounce that the salt has made after going this far, and then where it is.

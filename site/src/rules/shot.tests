@@ -75,7 +75,7 @@ test "on any table, the salt makes every bounce, stays on the table, and leaves 
   set_time_limit(3m)
   table_rim = samples.rim_of(samples.bent(start, seed))
   salt = table_rim.free_spot_near(Vector { x: F64(spot.0), y: F64(spot.1) } * 3.0)
-  expect_sound(Tracing.of(table_rim.curves), Shot.across(table_rim, salt, aim, 96), 96)
+  expect_sound(Tracing.of(table_rim.curves), Shot.across(table_rim, salt, aim, 180), 180)
 }
 
 // The top of the peanut's waist is at (0, -150), so each of these is exactly a tangent to it.

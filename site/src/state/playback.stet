@@ -54,6 +54,10 @@ fn start() {
 }
 
 pub fn roll_on() {
+  // Neither this nor what plays the roll out can save a table or its Undo. The exceptions only
+  // record wins and help. The compiler counts reading a saved table as a way to `note_help`.
+  claim never uses Storage.set except [progress.note_fair, progress.note_help]
+
   if @stage != :finished { return }
   longer = rolling.after_roll(@total) else return
   stopped_at = @outcome.shot.length()
@@ -69,6 +73,8 @@ fn set_off(from: Distance) {
 }
 
 fn finish() {
+  claim never uses Storage.set except [progress.note_fair, progress.note_help]
+
   @distance = F64.infinity()
   @stage = :finished
   if @outcome.verdict != :fair { return }
@@ -101,6 +107,8 @@ task roll {
 }
 
 fn advance(gap: F64) {
+  claim never uses Storage.set except [progress.note_help]
+
   before = @outcome.counts_after(@distance)
   @distance = pace.after_frame(@distance, gap)
   for seat, count in @outcome.counts_after(@distance) {
