@@ -1,5 +1,5 @@
 // Ways to read the page back, which the page tests share.
-import test_tabs { BrowserTab, becomes_true, css }
+import test_tabs { BrowserTab, becomes_true, css, open_blank_tab }
 import ./rules/vector { Vector }
 
 pub fn news(tab: BrowserTab) -> List<Text> { tab.texts(css(".news > *")) }
@@ -95,4 +95,18 @@ pub fn has_peg(tab: BrowserTab, handle: Int, x: Int, y: Int) -> Bool {
 pub fn ask_carpenter(tab: BrowserTab) -> Text {
   tab.click("Ask the carpenter")
   answer(tab)
+}
+
+pub fn open_phone(width: Int, height: Int) -> BrowserTab {
+  tab = open_blank_tab()
+  tab.add_touch_screen()
+  tab.resize(width, height)
+  tab.visit("/")
+  tab
+}
+
+// The point that's this share of the way along a slider.
+pub fn track_point(tab: BrowserTab, label: Str, share: F64) -> (F64, F64) {
+  box = tab.bounding_box(label)
+  (box.width * share, box.height / 2.0)
 }
