@@ -110,3 +110,17 @@ pub fn track_point(tab: BrowserTab, label: Str, share: F64) -> (F64, F64) {
   box = tab.bounding_box(label)
   (box.width * share, box.height / 2.0)
 }
+
+// All that the page shows of the open table's plan. Each slider has to agree with its number.
+pub fn table_shown(tab: BrowserTab) -> List<Text> {
+  amounts = tab.texts(css(".amount"))
+  expect ["Guests", "Reach", "Bounces"].map(label => tab.value(label)) == amounts
+  salt = tab.attribute(css("[aria-label='Saltcellar']"), "transform") else ""
+  amounts + tab.texts(css(".bearing")) + [salt, rim_path(tab)]
+}
+
+// The window loses the focus, and gets it back.
+pub fn leave_window(tab: BrowserTab) {
+  tab.hide()
+  tab.show()
+}

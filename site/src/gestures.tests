@@ -1,0 +1,81 @@
+// Whatever a gesture takes hold of and however it ends, the table that it leaves is the one that's
+// kept, and it's one step at most.
+import random { Rng }
+import test_tabs { BrowserTab, css, open_tab }
+import ./helpers { open_phone, position, table_shown, track_point }
+
+with test_tabs
+
+const sliders: List<Text> = ["Guests", "Reach", "Bounces"]
+const pieces: List<Text> = ["Top handle", "Right handle", "Lower left handle", "Saltcellar"]
+
+type Part = slider | piece | cloth
+type Ending = finger_lifts | touch_is_cancelled | button_is_let_go | window_is_left
+
+// An element, a point of it to take hold of, and three more to go on to.
+fn draw_route(tab: BrowserTab, part: Part, edit rng: Rng) -> (Text, List<(F64, F64)>) {
+  if part == :slider {
+    label = sliders[rng.below(sliders.size)]
+    shares = [0.1 + 0.3 * rng.float(), 0.6 + 0.3 * rng.float(), rng.float(), rng.float()]
+    return (label, shares.map(share => track_point(tab, label, share)))
+  }
+
+  at = position(tab, css("[aria-label='{pieces[rng.below(pieces.size)]}']"))
+  (x, y) = if part == :piece { (at.x, at.y) } else { (40.0, -60.0) }
+  var route: List<(F64, F64)> = [(x, y)]
+  for _ in 0..3 {
+    route.push((x + 60.0 * rng.float() - 30.0, y + 60.0 * rng.float() - 30.0))
+  }
+
+  (css(".room"), route)
+}
+
+fn make_gesture(tab: BrowserTab, target: Str, route: [(F64, F64)], ending: Ending) {
+  if ending is :finger_lifts | :touch_is_cancelled {
+    tab.finger_down(target, route[0].0, route[0].1)
+    for (x, y) in route[1..] { tab.finger_move(target, x, y) }
+    if ending == :finger_lifts { tab.finger_up() } else { tab.cancel_touch() }
+    return
+  }
+
+  tab.point_at(target, route[0].0, route[0].1)
+  tab.pointer_down()
+  for i, (x, y) in route[1..] {
+    if i == 1 and ending == :window_is_left { helpers.leave_window(tab) }
+    tab.point_at(target, x, y)
+  }
+
+  tab.pointer_up()
+}
+
+// The other tab only ever sees what's kept.
+fn expect_one_step_at_most(tab: BrowserTab, other: BrowserTab, gesture: fn()) {
+  (before, saved) = (table_shown(tab), tab.stored(:local, "open-table"))
+  gesture()
+  after = table_shown(tab)
+  expect table_shown(other) == after
+  if after == before {
+    expect tab.stored(:local, "open-table") == saved
+    return
+  }
+
+  tab.click("Undo")
+  expect table_shown(tab) == before
+  tab.click("Redo")
+  expect table_shown(tab) == after
+}
+
+test "a drag or a slide that's finished is one step, and one that's interrupted changes nothing" {
+  set_time_limit(3m)
+  var rng = random.new(each(0..2))
+  (tab, other) = (open_phone(390, 844), open_tab("/"))
+  for part in Part.all {
+    for ending in Ending.all {
+      (target, route) = draw_route(tab, part, edit rng)
+      before = table_shown(tab)
+      expect_one_step_at_most(tab, other, () => make_gesture(tab, target, route, ending))
+      is_interrupted = ending is :touch_is_cancelled | :window_is_left
+      expect (table_shown(tab) == before) == is_interrupted
+    }
+  }
+}
