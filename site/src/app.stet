@@ -1,6 +1,7 @@
 import widgets/toasts
 import widgets/tooltips
 import ./state/commands
+import ./state/hand
 import ./state/host
 import ./state/progress
 import ./state/sharing
@@ -29,7 +30,12 @@ live instructions = [
 task arrive { sharing.open_link() }
 
 view Page() {
-  <div class="page dark" on.keydown={commands.hear(event)}>
+  <div
+    class="page dark"
+    on.keydown={commands.hear(event)}
+    on.pointerup={hand.release(event.id)}
+    on.pointercancel={hand.interrupt(event.id)}
+  >
     <header>
       <h1>"Pass the Salt"</h1>
       <p>{@instructions}</p>

@@ -1,17 +1,22 @@
-// The host's hand on the table: a drag in progress, or a nudge from the keyboard.
+// The host's hand on the table: a drag or a slide in progress, or a nudge from the keyboard.
 import ../rules/bends
 import ../rules/grip { Grip }
+import ../rules/plan { Plan }
 import ../rules/setting { Setting }
 import ../rules/vector { Vector }
 import ./carpenter
 import ./host
 
-data Drag { grip: Grip, pointer: Int, from: Vector, before: Setting }
+data Drag { grip: Grip, from: Vector, before: Setting }
 
-var drag: Drag? = none
+// A pointer that has hold of the table. It has no drag if it's on a slider.
+data Grasp { pointer: Int, drag: Drag? = none }
+
+var grasp: Grasp? = none
 pub var is_mirrored = false
 
-pub live held = @drag?.grip
+pub live held = @grasp?.drag?.grip
+pub live is_busy = @grasp is not none
 
 pub fn set_mirrored(is_on: Bool) { @is_mirrored = is_on }
 
@@ -23,23 +28,31 @@ fn is_loose(grip: Grip) -> Bool {
   }
 }
 
-pub fn press(pointer: Int, point: Vector, slack: F64) {
-  // A second finger doesn't take over from the first.
-  if @drag is some(drag) and drag.pointer != pointer { return }
+pub fn is_held_by(pointer: Int) -> Bool { @grasp?.pointer == pointer }
 
-  host.keep()
+pub fn press(pointer: Int, point: Vector, slack: F64) {
   grip = Grip.at(host.laid, point, slack, each => is_loose(each)) else return
-  @drag = Drag { grip, pointer, from: point, before: host.laid }
+  take_hold(Grasp { pointer, drag: Drag { grip, from: point, before: host.laid } })
   move(pointer, point)
 }
 
+pub fn press_slider(pointer: Int) { take_hold(Grasp { pointer }) }
+
+fn take_hold(wanted: Grasp) {
+  // A second finger doesn't take over from the first.
+  if @grasp is not none and not is_held_by(wanted.pointer) { return }
+
+  host.keep()
+  @grasp = wanted
+}
+
 pub fn move(pointer: Int, point: Vector) {
-  current = @drag else return
-  if current.pointer != pointer { return }
+  if not is_held_by(pointer) { return }
+  current = @grasp?.drag else return
 
   // If something else has changed the table meanwhile, going on with the drag would undo that.
   if current.before.plan != host.kept {
-    @drag = none
+    @grasp = none
     return
   }
 
@@ -53,20 +66,24 @@ pub fn move(pointer: Int, point: Vector) {
 }
 
 pub fn release(pointer: Int) {
-  if @drag?.pointer != pointer { return }
-  @drag = none
+  if not is_held_by(pointer) { return }
+  @grasp = none
   host.keep()
 }
 
-// An interrupted drag puts everything back.
+pub fn slide(wanted: Plan) {
+  if @is_busy { host.try_out(wanted) } else { host.change(wanted) }
+}
+
+// An interrupted drag or slide puts everything back.
 pub fn cancel() {
-  if @drag is none { return }
-  @drag = none
+  if @grasp is none { return }
+  @grasp = none
   host.try_out(host.kept)
 }
 
 pub fn interrupt(pointer: Int) {
-  if @drag?.pointer == pointer { cancel() }
+  if is_held_by(pointer) { cancel() }
 }
 
 pub fn nudge(grip: Grip, by: Vector) {

@@ -9,6 +9,7 @@ import ../rules/setting { Setting }
 import ../rules/shape
 import ./butler
 import ./carpenter
+import ./hand
 import ./playback
 import ./progress { first_plan }
 
@@ -37,6 +38,9 @@ pub live may_aim = @dinner?.may_aim else true
 
 tested claim if @dinner is some(dinner) { dinner.allows(@plan) and dinner.allows(@kept) }
 tested claim @may_move_salt or @laid.salt == @plan.salt.vector()
+
+// Once nothing has hold of the table, it's the one that a reload would lay.
+tested claim hand.is_busy or @plan == @kept or @plan == lay(@kept).plan
 
 tested claim if @dinner is some(dinner) and (butler.is_asked or carpenter.is_asked) {
   progress.standing_of(dinner) != :unhelped

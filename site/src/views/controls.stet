@@ -47,26 +47,30 @@ pub view PartySliders() {
     low={2}
     high={12}
     amount={host.plan.guests}
-    on.slide={host.try_out(Plan { ..host.plan, guests: GuestCount.of(value) else return })}
+    on.slide={hand.slide(Plan { ..host.plan, guests: GuestCount.of(value) else return })}
   />
   <Slider
     label="Reach"
     low={40}
     high={140}
     amount={host.plan.reach}
-    on.slide={host.try_out(Plan { ..host.plan, reach: ArmLength.of(value) else return })}
+    on.slide={hand.slide(Plan { ..host.plan, reach: ArmLength.of(value) else return })}
   />
   <Slider
     label="Bounces"
     low={12}
     high={96}
     amount={host.plan.bounces}
-    on.slide={host.try_out(Plan { ..host.plan, bounces: BounceCount.of(value) else return })}
+    on.slide={hand.slide(Plan { ..host.plan, bounces: BounceCount.of(value) else return })}
   />
 }
 
 // A whole slide is one step to undo, since the plan is only kept when the slider is let go.
 view Slider(label: Str, low: Int, high: Int, amount: Int, on.slide: Int) {
+  // The browser goes on sliding for a pointer that has lost its hold on the table, or never had
+  // one.
+  var pointer: Int? = none
+
   <label class="slider">
     <span>{label}</span>
     <input
@@ -75,8 +79,15 @@ view Slider(label: Str, low: Int, high: Int, amount: Int, on.slide: Int) {
       min={low}
       max={high}
       value={amount}
-      on.input={on.slide(value)}
-      on.change={host.keep()}
+      on.pointerdown={
+        if event.button != 0 { return }
+        @pointer = event.id
+        hand.press_slider(event.id)
+      }
+      on.input={if @pointer.map(id => hand.is_held_by(id)) != false { on.slide(value) }}
+      on.pointerup={@pointer = none}
+      on.touchend={@pointer = none}
+      on.touchcancel={@pointer = none}
       on.keydown={keep_arrow_keys(event)}
     />
     <span class="amount" aria-hidden="true">"{amount}"</span>

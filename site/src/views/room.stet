@@ -36,8 +36,6 @@ pub view Room() {
     aria-label="The table"
     on.pointerdown={press(event)}
     on.pointermove={hand.move(event.id, point_of(event))}
-    on.pointerup={hand.release(event.id)}
-    on.pointercancel={hand.interrupt(event.id)}
   >
     <Table/>
     // The pegs are always under the line. They're only over the guests while every count is 0.
