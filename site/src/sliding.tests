@@ -1,6 +1,6 @@
 // The sliders under a finger.
 import test_tabs { BrowserTab, css }
-import ./helpers { counts, open_phone, track_point }
+import ./helpers { counts, open_phone, pass_and_skip, roll_and_skip, string, track_point }
 
 with test_tabs
 
@@ -33,4 +33,41 @@ test "an interrupted slide goes back to where it began, and adds no step" {
   expect shape(tab) == ["Ellipse"] and tab.is_disabled("Undo")
   tab.click("Redo")
   expect shape(tab) == ["Round"] and counts(tab).size == 6 and tab.is_disabled("Redo")
+}
+
+test "a tap on a track sets the slider, as one step" {
+  tab = open_phone(390, 844)
+  (x, y) = track_point(tab, "Guests", 0.8)
+  tab.finger_down("Guests", x, y)
+  tab.finger_up()
+  expect tab.value("Guests") == "10" and counts(tab).size == 10
+  tab.click("Undo")
+  expect tab.value("Guests") == "6" and tab.is_disabled("Undo")
+}
+
+test "a swipe that scrolls from a slider leaves the table, its string, Undo and Redo alone" {
+  set_time_limit(3m)
+  (width, height) = each((390, 844), (844, 390))
+  tab = open_phone(width, height)
+  tab.click("Round")
+  tab.click("Undo")
+  pass_and_skip(tab)
+  roll_and_skip(tab)
+  drawn = string(tab)
+  for (label, amount) in [("Guests", "6"), ("Reach", "90"), ("Bounces", "48")] {
+    tab.hover("Open table")
+    tab.hover(label)
+    top = tab.bounding_box(label).y
+    (x, y) = track_point(tab, label, 0.8)
+    tab.finger_down(label, x, y)
+    tab.finger_move(label, x, y - 100.0)
+    tab.finger_up()
+    expect tab.bounding_box(label).y < top - 50.0
+    expect tab.value(label) == amount and counts(tab) == [10, 16, 7, 9, 15, 6]
+    expect tab.is_visible("60 of 60 bounces") and tab.is_disabled("Undo")
+  }
+
+  expect string(tab) == drawn
+  tab.click("Redo")
+  expect shape(tab) == ["Round"]
 }
