@@ -1,8 +1,8 @@
 // Whatever a gesture takes hold of and however it ends, the table that it leaves is the one that's
-// kept, and it's one step at most.
+// kept, and it's one step at most. A gesture that scrolls changes nothing.
 import random { Rng }
 import test_tabs { BrowserTab, css, open_tab }
-import ./helpers { open_phone, position, table_shown, track_point }
+import ./helpers { open_phone, pass_and_skip, position, roll_and_skip, table_shown, track_point }
 
 with test_tabs
 
@@ -77,5 +77,35 @@ test "a drag or a slide that's finished is one step, and one that's interrupted 
       is_interrupted = ending is :touch_is_cancelled | :window_is_left
       expect (table_shown(tab) == before) == is_interrupted
     }
+  }
+}
+
+const other_controls: List<Text> = [
+  "Egg", "Six dinners", "Turn right 1°", "Mirror my pulls", "Ask the butler",
+]
+
+// The finger may wobble before it sets off, and may go as far across as up.
+test "a swipe that scrolls changes nothing, wherever it begins and however crooked it is" {
+  set_time_limit(3m)
+  (width, height, seed) = each((390, 844, 1), (844, 390, 2))
+  var rng = random.new(seed)
+  tab = open_phone(width, height)
+  tab.click("Round")
+  tab.click("Undo")
+  pass_and_skip(tab)
+  roll_and_skip(tab)
+  before = (table_shown(tab), tab.screen(), tab.stored(:local, "open-table"))
+  for label in sliders + sliders + sliders + other_controls {
+    tab.hover("Open table")
+    tab.hover(label)
+    box = tab.bounding_box(label)
+    (x, y) = (box.width * (0.2 + 0.6 * rng.float()), box.height * (0.2 + 0.6 * rng.float()))
+    (wobble, across) = [(0.0, 1.0), (0.0, -0.6), (8.0, 0.0), (-5.0, 0.3)][rng.below(4)]
+    tab.finger_down(label, x, y)
+    tab.finger_move(label, x + wobble, y)
+    tab.finger_move(label, x + wobble + 64.0 * across, y - 64.0)
+    tab.finger_up()
+    expect tab.bounding_box(label).y < box.y
+    expect (table_shown(tab), tab.screen(), tab.stored(:local, "open-table")) == before
   }
 }
