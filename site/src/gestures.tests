@@ -96,14 +96,16 @@ test "a swipe that scrolls changes nothing, wherever it begins and however crook
   roll_and_skip(tab)
   before = (table_shown(tab), tab.screen(), tab.stored(:local, "open-table"))
   for label in sliders + sliders + sliders + other_controls {
-    tab.hover("Open table")
+    // This brings it into view, and leaves some of the page to scroll to.
     tab.hover(label)
+    tab.scroll_by(label, 0.0, -10.0)
     box = tab.bounding_box(label)
     (x, y) = (box.width * (0.2 + 0.6 * rng.float()), box.height * (0.2 + 0.6 * rng.float()))
-    (wobble, across) = [(0.0, 1.0), (0.0, -0.6), (8.0, 0.0), (-5.0, 0.3)][rng.below(4)]
+    (wobble, slant) = [(0.0, 1.0), (0.0, 0.6), (8.0, 0.0), (-5.0, 0.3)][rng.below(4)]
+    inward = if box.x + x < F64(width) - 150.0 { 1.0 } else { -1.0 }
     tab.finger_down(label, x, y)
     tab.finger_move(label, x + wobble, y)
-    tab.finger_move(label, x + wobble + 64.0 * across, y - 64.0)
+    tab.finger_move(label, x + wobble + 64.0 * slant * inward, y - 64.0)
     tab.finger_up()
     expect tab.bounding_box(label).y < box.y
     expect (table_shown(tab), tab.screen(), tab.stored(:local, "open-table")) == before

@@ -65,13 +65,54 @@ pub view PartySliders() {
   />
 }
 
-// A whole slide is one step to undo, since the plan is only kept when the slider is let go.
-view Slider(label: Str, low: Int, high: Int, amount: Int, on.slide: Int) {
-  // The browser goes on sliding for a pointer that has lost its hold on the table, or never had
-  // one.
-  var pointer: Int? = none
+// In pixels. A browser has chosen whether to scroll by the time that a finger has gone this far.
+const least_slide = 16.0
 
-  <label class="slider">
+// A finger on a slider that may yet turn out to be scrolling, and the amount that it's on.
+data Landing { x: F64, y: F64, amount: Int? = none }
+
+// The browser moves a slider as soon as it's touched. That only reaches the table once the finger
+// has slid along the track or been lifted, so a swipe that scrolls changes nothing.
+view Slider(label: Str, low: Int, high: Int, amount: Int, on.slide: Int) {
+  var pointer: Int? = none
+  var landing: Landing? = none
+
+  fn press(event: PointerEvent) {
+    if event.button != 0 { return }
+    @pointer = event.id
+    @landing = Landing { x: event.client_x, y: event.client_y }
+    if not event.touch and not event.pen { take_hold(event.id) }
+  }
+
+  fn move(event: PointerEvent) {
+    from = @landing else return
+    (across, down) = ((event.client_x - from.x).abs(), (event.client_y - from.y).abs())
+    if across >= least_slide and across > down { take_hold(event.id) }
+  }
+
+  fn take_hold(id: Int) {
+    if @pointer != id { return }
+    landed = @landing.take() else return
+    hand.press_slider(id)
+    if landed.amount is some(wanted) { ask_for(wanted) }
+  }
+
+  // The browser goes on sliding for a pointer that has lost its hold on the table, or never had one.
+  fn ask_for(wanted: Int) {
+    if edit @landing is some(landed) {
+      landed.amount = wanted
+    } else if @pointer.map(id => hand.is_held_by(id)) else true {
+      on.slide(wanted)
+    }
+  }
+
+  fn let_go() {
+    @pointer = none
+    @landing = none
+  }
+
+  // An input that heard both presses and moves would capture the pointer from its own thumb.
+  <label class="slider" on.pointermove={move(event)}>
     <span>{label}</span>
     <input
       type="range"
@@ -79,15 +120,15 @@ view Slider(label: Str, low: Int, high: Int, amount: Int, on.slide: Int) {
       min={low}
       max={high}
       value={amount}
-      on.pointerdown={
-        if event.button != 0 { return }
-        @pointer = event.id
-        hand.press_slider(event.id)
+      on.pointerdown={press(event)}
+      on.input={ask_for(value)}
+      on.pointerup={
+        take_hold(event.id)
+        let_go()
       }
-      on.input={if @pointer.map(id => hand.is_held_by(id)) != false { on.slide(value) }}
-      on.pointerup={@pointer = none}
-      on.touchend={@pointer = none}
-      on.touchcancel={@pointer = none}
+      on.pointercancel={@landing = none}
+      on.touchend={let_go()}
+      on.touchcancel={let_go()}
       on.keydown={keep_arrow_keys(event)}
     />
     <span class="amount" aria-hidden="true">"{amount}"</span>
