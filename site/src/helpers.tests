@@ -124,3 +124,11 @@ pub fn leave_window(tab: BrowserTab) {
   tab.hide()
   tab.show()
 }
+
+pub fn lit_shape(tab: BrowserTab) -> List<Text> { tab.texts(css(".shapes [aria-pressed=true]")) }
+
+// The key is left down.
+pub fn hold_key(tab: BrowserTab, key: Str, repeats: Int) {
+  tab.key_down(key)
+  for _ in 0..repeats { tab.key_repeat(key) }
+}

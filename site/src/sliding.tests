@@ -1,6 +1,6 @@
 // The sliders under a finger.
-import test_tabs { BrowserTab, css }
-import ./helpers { counts, open_phone, pass_and_skip, roll_and_skip, string, track_point }
+import test_tabs { BrowserTab }
+import ./helpers { counts, lit_shape, open_phone, pass_and_skip, roll_and_skip, string, track_point }
 
 with test_tabs
 
@@ -10,8 +10,6 @@ fn slide_guests_to_ten(tab: BrowserTab) {
   tab.finger_move("Guests", track_point(tab, "Guests", 0.8).0, y)
   expect tab.value("Guests") == "10" and counts(tab).size == 10
 }
-
-fn shape(tab: BrowserTab) -> List<Text> { tab.texts(css(".shapes [aria-pressed=true]")) }
 
 test "a whole slide is kept, as one step" {
   tab = open_phone(390, 844)
@@ -30,9 +28,9 @@ test "an interrupted slide goes back to where it began, and adds no step" {
   tab.cancel_touch()
   expect tab.value("Guests") == "6" and counts(tab).size == 6
   tab.click("Undo")
-  expect shape(tab) == ["Ellipse"] and tab.is_disabled("Undo")
+  expect lit_shape(tab) == ["Ellipse"] and tab.is_disabled("Undo")
   tab.click("Redo")
-  expect shape(tab) == ["Round"] and counts(tab).size == 6 and tab.is_disabled("Redo")
+  expect lit_shape(tab) == ["Round"] and counts(tab).size == 6 and tab.is_disabled("Redo")
 }
 
 test "a tap on a track sets the slider, as one step" {
@@ -69,5 +67,5 @@ test "a swipe that scrolls from a slider leaves the table, its string, Undo and 
 
   expect string(tab) == drawn
   tab.click("Redo")
-  expect shape(tab) == ["Round"]
+  expect lit_shape(tab) == ["Round"]
 }

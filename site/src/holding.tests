@@ -1,0 +1,80 @@
+// Keys that are held down.
+import test_tabs { BrowserTab, css, open_tab }
+import ./helpers { aim, hold_key, is_at, leave_window, lit_shape }
+
+with test_tabs
+
+fn open_peanut() -> BrowserTab {
+  tab = open_tab("/")
+  tab.click("Peanut")
+  tab
+}
+
+fn sweep(tab: BrowserTab, key: Str, repeats: Int) {
+  hold_key(tab, key, repeats)
+  tab.key_up(key)
+}
+
+test "one hold of an arrow key is one step, and separate presses are separate steps" {
+  tab = open_peanut()
+  sweep(tab, "right", 29)
+  expect aim(tab) == 112.0
+  tab.click("Undo")
+  expect aim(tab) == 82.0 and lit_shape(tab) == ["Peanut"]
+  tab.click("Redo")
+  expect aim(tab) == 112.0
+  for _ in 0..3 { tab.press("right") }
+  expect aim(tab) == 115.0
+  tab.click("Undo")
+  expect aim(tab) == 114.0
+}
+
+test "a hold of a thousand repeats leaves the earlier tables in Undo" {
+  set_time_limit(5m)
+  tab = open_peanut()
+  sweep(tab, "right", 1000)
+  tab.reload()
+  expect aim(tab) == 3.0
+  tab.click("Undo")
+  expect aim(tab) == 82.0 and lit_shape(tab) == ["Peanut"]
+  tab.click("Undo")
+  expect lit_shape(tab) == ["Ellipse"]
+}
+
+test "a hold on a handle or a slider is one step" {
+  tab = open_tab("/")
+  tab.focus(css("[aria-label='Right handle']"))
+  sweep(tab, "left", 9)
+  expect is_at(tab, "Right handle", 300.0, 0.0)
+  tab.click("Undo")
+  expect is_at(tab, "Right handle", 400.0, 0.0)
+  tab.focus("Bounces")
+  sweep(tab, "right", 9)
+  expect tab.value("Bounces") == "58"
+  tab.click("Undo")
+  expect tab.value("Bounces") == "48" and tab.is_disabled("Undo")
+}
+
+test "a hold is kept, as one step, if the window loses the focus or the page is reloaded" {
+  tab = open_tab("/")
+  hold_key(tab, "right", 9)
+  if each(true, false) { leave_window(tab) } else { tab.reload() }
+  other = open_tab("/")
+  expect aim(tab) == 92.0 and aim(other) == 92.0
+  other.click("Undo")
+  expect aim(tab) == 82.0 and tab.is_disabled("Undo")
+}
+
+test "a hold at a dinner is one step of that dinner, even if it's left with the key down" {
+  tab = open_tab("/")
+  tab.click("Six dinners")
+  tab.focus("Pass the salt")
+  hold_key(tab, "right", 9)
+  if each(true, false) { tab.key_up("right") }
+  tab.click("Open table")
+  expect aim(tab) == 82.0 and tab.is_disabled("Undo")
+  tab.click("Six dinners")
+  expect aim(tab) == 14.0
+  tab.click("Undo")
+  expect aim(tab) == 4.0 and tab.is_disabled("Undo")
+}
