@@ -111,3 +111,43 @@ test "a swipe that scrolls changes nothing, wherever it begins and however crook
     expect (table_shown(tab), tab.screen(), tab.stored(:local, "open-table")) == before
   }
 }
+
+const held_keys: List<Text> = ["left", "right", "up", "down", "pageup", "pagedown", "enter"]
+
+type Meanwhile = nothing | shift_is_held | focus_moves | help_opens | window_is_left
+
+fn make_hold(tab: BrowserTab, key: Str, meanwhile: Meanwhile) {
+  helpers.hold_key(tab, key, 3)
+  match meanwhile {
+    :nothing => {}
+    :shift_is_held => {
+      helpers.hold_key(tab, "shift", 1)
+      tab.key_repeat(key)
+      tab.key_up("shift")
+      tab.key_repeat(key)
+    }
+    :focus_moves => {
+      tab.focus("Reach")
+      tab.key_repeat(key)
+    }
+    :help_opens => tab.press("?")
+    :window_is_left => helpers.leave_window(tab)
+  }
+
+  tab.key_up(key)
+  if meanwhile == :help_opens { tab.press("escape") }
+}
+
+test "one hold of a key is one step at most, wherever the focus is and whatever happens meanwhile" {
+  set_time_limit(3m)
+  var rng = random.new(each(0..2))
+  (tab, other) = (open_tab("/"), open_tab("/"))
+  targets = sliders + pieces.map(label => css("[aria-label='{label}']")) + ["Egg", "Turn right 1°"]
+  for target in targets {
+    for key in held_keys {
+      meanwhile = Meanwhile.all[rng.below(Meanwhile.all.size)]
+      tab.focus(target)
+      expect_one_step_at_most(tab, other, () => make_hold(tab, key, meanwhile))
+    }
+  }
+}
