@@ -33,6 +33,7 @@ view Page() {
   <div
     class="page dark"
     on.keydown={commands.hear(event)}
+    on.keyup={hand.release_key(event)}
     on.pointerup={hand.release(event.id)}
     on.pointercancel={hand.interrupt(event.id)}
   >

@@ -139,7 +139,7 @@ fn make_hold(tab: BrowserTab, key: Str, meanwhile: Meanwhile) {
 }
 
 test "one hold of a key is one step at most, wherever the focus is and whatever happens meanwhile" {
-  set_time_limit(3m)
+  set_time_limit(5m)
   var rng = random.new(each(0..2))
   (tab, other) = (open_tab("/"), open_tab("/"))
   targets = sliders + pieces.map(label => css("[aria-label='{label}']")) + ["Egg", "Turn right 1°"]

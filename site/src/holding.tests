@@ -78,3 +78,63 @@ test "a hold at a dinner is one step of that dinner, even if it's left with the 
   tab.click("Undo")
   expect aim(tab) == 4.0 and tab.is_disabled("Undo")
 }
+
+fn expect_undo_to_give(tab: BrowserTab, aims: [F64]) {
+  for earlier in aims {
+    tab.click("Undo")
+    expect aim(tab) == earlier
+  }
+
+  expect tab.is_disabled("Undo")
+}
+
+test "two holds that overlap are two steps, whichever key is let go first" {
+  (first, second) = each(("right", "left"), ("left", "right"))
+  tab = open_tab("/")
+  hold_key(tab, "right", 9)
+  hold_key(tab, "left", 2)
+  tab.key_up(first)
+  tab.key_repeat(second)
+  tab.key_up(second)
+  expect_undo_to_give(tab, [92.0, 82.0])
+}
+
+test "a hold and a click in the middle of it are two steps" {
+  tab = open_tab("/")
+  hold_key(tab, "right", 9)
+  tab.click("Turn left 0.1°")
+  tab.key_repeat("right")
+  tab.key_up("right")
+  expect aim(tab) == 92.9
+  expect_undo_to_give(tab, [92.0, 82.0])
+}
+
+test "Undo in the middle of a hold takes back just that hold, and Redo brings it back" {
+  tab = open_tab("/")
+  hold_key(tab, "right", 9)
+  tab.press("ctrl+z")
+  tab.key_up("right")
+  expect aim(tab) == 82.0 and tab.is_disabled("Undo")
+  tab.click("Redo")
+  expect aim(tab) == 92.0
+}
+
+test "a hold is kept when Command is let go, since a Mac may never report its own key" {
+  (tab, other) = (open_tab("/"), open_tab("/"))
+  hold_key(tab, "right", 9)
+  tab.key_down("meta")
+  tab.key_up("meta")
+  expect aim(other) == 92.0
+}
+
+test "a key that's pressed in the middle of a drag ends the drag, and the table is kept" {
+  (tab, other) = (open_tab("/"), open_tab("/"))
+  helpers.hold(tab, 0.0, -260.0)
+  helpers.point(tab, 0.0, -200.0)
+  tab.press("shift+right")
+  shown = helpers.table_shown(tab)
+  helpers.point(tab, 0.0, -150.0)
+  tab.pointer_up()
+  expect helpers.table_shown(tab) == shown and helpers.table_shown(other) == shown
+  expect_undo_to_give(tab, [82.0])
+}

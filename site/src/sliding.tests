@@ -1,6 +1,8 @@
 // The sliders under a finger.
 import test_tabs { BrowserTab }
-import ./helpers { counts, lit_shape, open_phone, pass_and_skip, roll_and_skip, string, track_point }
+import ./helpers {
+  counts, lit_shape, open_phone, pass_and_skip, roll_and_skip, string, track_point,
+}
 
 with test_tabs
 

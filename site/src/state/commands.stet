@@ -30,7 +30,7 @@ pub live all = Command.all.map(id => shortcuts.Command { id, label: id.label, ke
 pub fn is_available(command: Command) -> Bool {
   match command {
     :roll_on => playback.can_roll_on
-    :undo => host.history.can_undo()
+    :undo => host.history.can_undo() or (hand.is_key_down and host.plan != host.kept)
     :redo => host.history.can_redo()
     :cancel => hand.held is not none
     :save => playback.stage == :finished
@@ -39,19 +39,19 @@ pub fn is_available(command: Command) -> Bool {
 }
 
 pub fn hear(event: KeyEvent) {
-  if @listener.press(event, @all.filter(each => is_available(each.id))) is some(command) {
-    run(command)
-  }
+  command = @listener.press(event, @all.filter(each => is_available(each.id))) else return
+  if command is :left | :right | :small_left | :small_right { hand.hold_key(event) }
+  run(command)
 }
 
 pub fn run(command: Command) {
   match command {
     :pass => playback.start_or_skip()
     :roll_on => playback.roll_on()
-    :left => host.turn(-10)
-    :right => host.turn(10)
-    :small_left => host.turn(-1)
-    :small_right => host.turn(1)
+    :left => hand.turn(-10)
+    :right => hand.turn(10)
+    :small_left => hand.turn(-1)
+    :small_right => hand.turn(1)
     :cancel => hand.cancel()
     :undo => host.undo_change()
     :redo => host.redo_change()

@@ -57,7 +57,7 @@ fn lay(wanted: Plan) -> Setting {
   }
 }
 
-pub fn open_table() { begin(none) }
+pub fn open_table() { go_to(none) }
 
 // There's one of each table, so every tab that's at it shows the same one.
 pub fn follow_other_tab(changed: Dinner?) {
@@ -66,7 +66,12 @@ pub fn follow_other_tab(changed: Dinner?) {
 
 // Choosing the current dinner starts it over, which can be undone.
 pub fn open_dinner(chosen: Dinner) {
-  if @dinner == chosen { change(dinners.opening(chosen)) } else { begin(chosen) }
+  if @dinner == chosen { change(dinners.opening(chosen)) } else { go_to(chosen) }
+}
+
+fn go_to(chosen: Dinner?) {
+  hand.make_way()
+  begin(chosen)
 }
 
 fn begin(chosen: Dinner?) {
@@ -100,17 +105,18 @@ pub fn keep() {
   if @plan != @kept { progress.save_step(@dinner, :keep(@plan)) }
 }
 
+// If a key is being held, the rest of that hold joins this step, so that it doesn't make two.
 pub fn change(wanted: Plan) {
+  hand.make_way()
   try_out(wanted)
-  keep()
+  hand.settle()
 }
-
-pub fn turn(tenths: Int) { change(@plan.turned(tenths)) }
 
 pub fn undo_change() { retrace(:undo) }
 pub fn redo_change() { retrace(:redo) }
 
 fn retrace(step: Step) {
+  hand.make_way()
   progress.save_step(@dinner, step)
   try_out(@kept)
 }

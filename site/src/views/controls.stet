@@ -47,23 +47,27 @@ pub view PartySliders() {
     low={2}
     high={12}
     amount={host.plan.guests}
-    on.slide={hand.slide(Plan { ..host.plan, guests: GuestCount.of(value) else return })}
+    on.slide={hand.steer(Plan { ..host.plan, guests: GuestCount.of(value) else return })}
   />
   <Slider
     label="Reach"
     low={40}
     high={140}
     amount={host.plan.reach}
-    on.slide={hand.slide(Plan { ..host.plan, reach: ArmLength.of(value) else return })}
+    on.slide={hand.steer(Plan { ..host.plan, reach: ArmLength.of(value) else return })}
   />
   <Slider
     label="Bounces"
     low={12}
     high={96}
     amount={host.plan.bounces}
-    on.slide={hand.slide(Plan { ..host.plan, bounces: BounceCount.of(value) else return })}
+    on.slide={hand.steer(Plan { ..host.plan, bounces: BounceCount.of(value) else return })}
   />
 }
+
+const slider_keys: List<Text> = [
+  "ArrowLeft", "ArrowRight", "ArrowUp", "ArrowDown", "PageUp", "PageDown", "Home", "End",
+]
 
 // In pixels. A browser has chosen whether to scroll by the time that a finger has gone this far.
 const least_slide = 16.0
@@ -97,11 +101,12 @@ view Slider(label: Str, low: Int, high: Int, amount: Int, on.slide: Int) {
     if landed.amount is some(wanted) { ask_for(wanted) }
   }
 
-  // The browser goes on sliding for a pointer that has lost its hold on the table, or never had one.
+  // The browser goes on sliding for a pointer that has lost its hold on the table, or never had
+  // one.
   fn ask_for(wanted: Int) {
     if edit @landing is some(landed) {
       landed.amount = wanted
-    } else if @pointer.map(id => hand.is_held_by(id)) else true {
+    } else if hand.is_key_down or (@pointer.map(id => hand.is_held_by(id)) else true) {
       on.slide(wanted)
     }
   }
@@ -129,7 +134,10 @@ view Slider(label: Str, low: Int, high: Int, amount: Int, on.slide: Int) {
       on.pointercancel={@landing = none}
       on.touchend={let_go()}
       on.touchcancel={let_go()}
-      on.keydown={keep_arrow_keys(event)}
+      on.keydown={
+        keep_arrow_keys(event)
+        if slider_keys.has(event.key) { hand.hold_key(event) }
+      }
     />
     <span class="amount" aria-hidden="true">"{amount}"</span>
   </label>
@@ -157,7 +165,7 @@ view Turn(tenths: Int, label: Str, children: view()) {
     aria-label={label}
     data-tip={label}
     disabled={not host.may_aim}
-    on.click={host.turn(tenths)}
+    on.click={host.change(host.plan.turned(tenths))}
   >
     children()
   </button>

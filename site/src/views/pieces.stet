@@ -91,5 +91,6 @@ fn nudge(grip: Grip, event: KeyEvent) {
 
   event.prevent_default()
   event.stop_propagation()
+  hand.hold_key(event)
   hand.nudge(grip, direction * (if event.shift { 1.0 } else { 10.0 }))
 }
