@@ -1,4 +1,5 @@
-import test_tabs { css, open_tab }
+import random
+import test_tabs { css, open_blank_tab, open_tab, wait }
 import ./helpers { aim, counts, is_at, news, pass_and_skip, rim_path, string }
 
 with test_tabs
@@ -93,4 +94,58 @@ test "the whole link opens, and so does one that was copied before links had an 
   older = "/?table=round_820_6_90_48_-40_150_0_0_0_0_0_0_0_0_0_0_0_0_0_0_0_40"
   tab = open_tab(each(copied_address(), older))
   expect is_at(tab, "Upper left handle", -205.0, -165.0)
+}
+
+const opened = "This is the table from your link. Undo brings back your own."
+const not_kept = "The table from your link couldn't be kept. Reload to open it again."
+
+type Mishap = nothing | saved_over_once | saved_over_always | storage_is_full
+
+// The aim of each table that's kept, oldest first.
+fn kept_aims() -> List<F64> {
+  tab = open_tab("/")
+  var aims: List<F64> = [aim(tab)]
+  while not tab.is_disabled("Undo") {
+    tab.click("Undo")
+    aims.push(aim(tab))
+  }
+
+  for _ in 1..aims.size { tab.click("Redo") }
+  tab.close()
+  aims.reversed()
+}
+
+// A tab that hasn't heard of a link's step yet saves the history as it was without it.
+test "a link says that it has opened only if it's a step, and otherwise stays in the address" {
+  set_time_limit(3m)
+  var rng = random.new(each(0..3))
+  open_tab("/").click("Turn right 1°")
+  var aims: List<F64> = [82.0, 83.0]
+  for degrees in 100..108 {
+    mishap = Mishap.all[rng.below(Mishap.all.size)]
+    address = "/?table=egg_{degrees * 10}_3_60_12" + "_0".repeat(18)
+    tab = open_blank_tab()
+    older = tab.stored(:local, "open-table")
+    tab.set_storage_full(mishap == :storage_is_full)
+    tab.visit(address)
+    if mishap == :saved_over_once { tab.store(:local, "open-table", older) }
+    for _ in 0..30 {
+      if mishap == :saved_over_always { tab.store(:local, "open-table", older) }
+      wait(100ms)
+    }
+
+    is_kept = mishap is :nothing | :saved_over_once
+    expect tab.is_visible(opened) == is_kept and tab.is_visible(not_kept) != is_kept
+    expect tab.address() == if is_kept { "/" } else { address }
+    if not is_kept {
+      tab.set_storage_full(false)
+      tab.reload()
+      wait(1s)
+      expect tab.is_visible(opened)
+    }
+
+    tab.close()
+    aims.push(F64(degrees))
+    expect kept_aims() == aims
+  }
 }
