@@ -116,3 +116,17 @@ test "a table that was saved without a history is still there, and Undo leads ba
   tab.click("Undo")
   expect shows(tab, Table { shape: :egg, degrees: 35 })
 }
+
+test "a change that's made before another tab's is heard of is shown, and comes after it" {
+  tab = open_tab("/")
+  is_dinner = each(false, true)
+  if is_dinner { tab.click("Six dinners") }
+  tab.click("Turn right 1°")
+  (key, own) = if is_dinner { ("dinner-supper", 50) } else { ("open-table", 830) }
+  saved = tab.stored(:local, key) else panic("it wasn't saved")
+  tab.store(:local, key, saved.replace("\"aim\":{own}", "\"aim\":2000"), is_heard: false)
+  tab.click("Turn right 1°")
+  expect aim(tab) == F64(own / 10 + 1)
+  tab.click("Undo")
+  expect aim(tab) == 200.0
+}
