@@ -102,7 +102,7 @@ pub fn try_out(wanted: Plan) {
 
 pub fn keep() {
   if @refused is not none { forget_refusal_soon() }
-  if @plan != @kept { progress.save_step(@dinner, :keep(@plan)) }
+  if @plan != @kept { take_step(:keep(@plan)) }
 }
 
 // If a key is being held, the rest of that hold joins this step, so that it doesn't make two.
@@ -117,8 +117,14 @@ pub fn redo_change() { retrace(:redo) }
 
 fn retrace(step: Step) {
   hand.make_way()
+  forget_refusal()
+  take_step(step)
+}
+
+// Saving may first find a step of another tab's and lay that, so even a new table is laid afresh.
+fn take_step(step: Step) {
   progress.save_step(@dinner, step)
-  try_out(@kept)
+  if @plan != @kept { try_out(@kept) }
 }
 
 pub fn forget_refusal() {
