@@ -14,8 +14,14 @@ import ./views/room { Room }
 import ./views/tally { Tally }
 import ./views/toolbar { Toolbar }
 
-// Nothing else writes to the browser's storage, so a dinner is only won or starred with a Win.
-claim never uses Storage.set except [progress.note_fair, progress.note_help, progress.save_step]
+// Nothing else writes to the browser's storage, so a dinner is only won or starred with a Win. The
+// compiler counts taking a lock as a write, though it stores nothing.
+claim never uses Storage.set except [
+  progress.note_fair,
+  progress.note_help,
+  progress.save_step,
+  sharing.in_turn,
+]
 
 live instructions = [
   (host.may_bend, "Pull the brass handles."),
@@ -27,7 +33,7 @@ live instructions = [
   .map(((_, sentence)) => sentence)
   .join(" ")
 
-task arrive { sharing.open_link() }
+task arrive { await sharing.open_link() }
 
 view Page() {
   <div

@@ -1,5 +1,5 @@
 import random
-import test_tabs { BrowserTab, css, open_tab }
+import test_tabs { BrowserTab, css, open_tab, wait }
 import ./helpers { aim, is_at }
 import ./rules/shape { Shape }
 
@@ -44,6 +44,7 @@ test "there's one open table, and Undo leads back through all that it has been, 
       :follow_a_link => {
         changed = Table { shape: Shape.all[rng.below(Shape.all.size)], degrees: rng.below(300) }
         tab.visit("/?table={changed.shape.name}_{changed.degrees * 10}_3_60_12" + "_0".repeat(18))
+        wait(300ms)
       }
       :undo => {
         tab.press("ctrl+z")

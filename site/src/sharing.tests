@@ -25,6 +25,7 @@ test "a link can be undone, and doesn't come back at a reload" {
   tab = open_tab("/")
   tab.click("Peanut")
   tab.visit(round_for_three)
+  wait(1s)
   expect is_at(tab, "Right handle", 290.0, 0.0) and aim(tab) == 90.0
   expect tab.is_visible("This is the table from your link. Undo brings back your own.")
   tab.click("Undo")
@@ -148,4 +149,23 @@ test "a link says that it has opened only if it's a step, and otherwise stays in
     aims.push(F64(degrees))
     expect kept_aims() == aims
   }
+}
+
+test "a link that's waiting its turn stays in the address, and goes to the open table" {
+  first = open_tab(round_for_three)
+  address = "/?table=egg_1000_3_60_12" + "_0".repeat(18)
+  second = open_tab(address)
+  expect second.address() == address and not second.is_visible(opened)
+  second.click("Six dinners")
+  wait(1s)
+  expect first.is_visible(opened) and second.is_visible(opened) and second.address() == "/"
+  expect aim(second) == 100.0 and kept_aims() == [82.0, 90.0, 100.0]
+}
+
+test "a link that's undone and replaced at once doesn't come back" {
+  tab = open_tab(round_for_three)
+  tab.click("Undo")
+  tab.click("Turn right 1°")
+  wait(3s)
+  expect kept_aims() == [82.0, 83.0] and tab.address() == "/"
 }

@@ -24,6 +24,13 @@ pub fn History.can_redo(self) -> Bool { not @later.is_empty() }
 
 pub spec fn History.all(self) -> List<Plan> { @earlier + [@plan] + @later }
 
+// Whether it's the current plan, or one that Undo or Redo leads to.
+pub fn History.has(self, plan: Plan) -> Bool {
+  claim result == @all().has(plan)
+
+  @earlier.has(plan) or @plan == plan or @later.has(plan)
+}
+
 pub fn History.holds_only(self, is_fit: fn(Plan) -> Bool) -> Bool {
   @earlier.all(is_fit) and is_fit(@plan) and @later.all(is_fit)
 }

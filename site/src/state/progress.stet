@@ -50,7 +50,11 @@ live stadium_star = storage.slot("star-stadium", Standing.unhelped, from_text: s
 live banquet_star = storage.slot("star-banquet", Standing.unhelped, from_text: standing.read)
 
 pub live open_table = @saved_table.value else History(first_plan)
+pub live is_open_table_unsaved = @saved_table.has_failed
 pub live fair_dinners = @saved_dinners.value
+
+// A tab in the background can be slow to hear of what another has saved.
+pub fn catch_up() { @saved_table.read_again() }
 
 pub fn history_of(dinner: Dinner) -> History {
   saved = match dinner {
