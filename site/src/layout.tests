@@ -1,5 +1,5 @@
 // Measures the page in Chromium, for things that cover each other or are off the screen.
-import test_tabs { BoundingBox, BrowserTab, css, open_tab, wait }
+import test_tabs { BoundingBox, BrowserTab, css, open_tab, role, wait }
 import ./helpers { drag, pass_and_skip, roll_and_skip }
 import ./rules/link
 import ./rules/plan { Plan }
@@ -210,4 +210,30 @@ test "a count of three digits fits its badge and the tally" {
 
     expect not tab.overflows_horizontally(css(".tally li:first-child .visits"))
   }
+}
+
+// The title and the first line of the first rule are inside both the dialog and the window.
+fn expect_help_at_its_title(tab: BrowserTab, height: Int) {
+  wait(1s)
+  dialog = tab.bounding_box(role(:dialog))
+  for target in [role(:heading, "How to play"), css("dialog b", text: "Bend the table")] {
+    box = tab.bounding_box(target)
+    expect box.y >= max(dialog.y, 0.0)
+    expect box.y + box.height <= min(dialog.y + dialog.height, F64(height))
+  }
+}
+
+test "the help opens at its title, even after it has been read to its end" {
+  set_time_limit(3m)
+  (width, height) = each((390, 844), (844, 390), (375, 667), (320, 568), (1366, 650))
+  tab = open_tab("/")
+  tab.resize(width, height)
+  tab.click("How to play")
+  expect_help_at_its_title(tab, height)
+  tab.scroll_by(role(:dialog), 0.0, 2000.0)
+  tab.click("Back to the table")
+  tab.press("?")
+  expect_help_at_its_title(tab, height)
+  tab.press("escape")
+  expect tab.count(css("dialog")) == 0
 }
