@@ -1,5 +1,6 @@
 // Measures the page in Chromium, for things that cover each other or are off the screen.
-import test_tabs { BoundingBox, BrowserTab, css, open_tab, role, wait }
+import random
+import test_tabs { BoundingBox, BrowserTab, becomes_true, css, open_tab, role, wait }
 import ./helpers { drag, pass_and_skip, roll_and_skip }
 import ./rules/link
 import ./rules/plan { Plan }
@@ -236,4 +237,27 @@ test "the help opens at its title, even after it has been read to its end" {
   expect_help_at_its_title(tab, height)
   tab.press("escape")
   expect tab.count(css("dialog")) == 0
+}
+
+test "in any window, the help opens at its title, and the keyboard can reach its end and close it" {
+  set_time_limit(3m)
+  var rng = random.new(1)
+  tab = open_tab("/")
+  for _ in 0..8 {
+    (width, height) = (320 + rng.below(1200), 270 + rng.below(700))
+    tab.resize(width, height)
+    if rng.below(2) == 0 { tab.click("How to play") } else { tab.press("?") }
+    expect_help_at_its_title(tab, height)
+
+    tab.press("end")
+    expect becomes_true(5s, () => {
+      button = tab.bounding_box("Back to the table")
+      button.y + button.height <= F64(height)
+    })
+
+    tab.press("tab")
+    tab.press("tab")
+    tab.press("enter")
+    expect tab.count(css("dialog")) == 0
+  }
 }
