@@ -5,7 +5,8 @@ import ../state/commands
 pub view Help() {
   <dialog.Dialog aria-label="How to play" on.close={commands.close_help()}>
     <div class="help">
-      <h2>"How to play"</h2>
+      // The dialog scrolls to whatever has the focus, and the keys scroll it from there.
+      <h2 tabindex="-1" autofocus>"How to play"</h2>
       <ul>
         <li>
           <b>"Bend the table"</b>
@@ -47,7 +48,7 @@ pub view Help() {
         </p>
         <shortcuts.Sheet commands={commands.all}/>
       </details>
-      <button class="primary" autofocus on.click={commands.close_help()}>
+      <button class="primary" on.click={commands.close_help()}>
         "Back to the table"
       </button>
     </div>
