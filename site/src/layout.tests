@@ -227,7 +227,7 @@ fn expect_help_at_its_title(tab: BrowserTab, height: Int) {
 test "the help opens at its title, even after it has been read to its end" {
   set_time_limit(3m)
   (width, height) = each((390, 844), (844, 390), (375, 667), (320, 568), (1366, 650))
-  tab = open_tab("/")
+  tab = if width < 1000 { helpers.open_phone(width, height) } else { open_tab("/") }
   tab.resize(width, height)
   tab.click("How to play")
   expect_help_at_its_title(tab, height)
