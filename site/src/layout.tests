@@ -261,3 +261,14 @@ test "in any window, the help opens at its title, and the keyboard can reach its
     expect tab.count(css("dialog")) == 0
   }
 }
+
+test "when storage is full, the page's notice doesn't cover what's said of a link" {
+  set_time_limit(3m)
+  (width, height) = each((390, 844), (320, 568), (844, 390), (700, 900), (1366, 768))
+  tab = helpers.open_phone(width, height)
+  tab.set_storage_full(true)
+  tab.visit(tiny_table)
+  wait(1s)
+  expect tab.has_text(css(".toast"), "couldn't be kept")
+  expect not tab.bounding_box(css(".toast")).overlaps(tab.bounding_box(css("#notices p")))
+}
