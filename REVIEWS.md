@@ -1,5 +1,7 @@
 # Reviews
 
+The four bugs below have since been fixed, and a held arrow key is now one step.
+
 ## 2027-01-09, at 21e60c2
 
 Two small bugs, both on phones. Nothing wrong was found in a shot, a count, a verdict, a peg or a roll.
