@@ -48,9 +48,7 @@ pub view Help() {
         </p>
         <shortcuts.Sheet commands={commands.all}/>
       </details>
-      <button class="primary" on.click={commands.close_help()}>
-        "Back to the table"
-      </button>
+      <button class="primary" on.click={commands.close_help()}>"Back to the table"</button>
     </div>
   </dialog.Dialog>
 }
