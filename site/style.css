@@ -65,7 +65,7 @@ h2 { font-family: var(--font-heading); }
 aside h2 { margin: 0; font-size: 1.2rem; font-weight: 500; color: var(--cream); }
 
 /* The notice that a save has failed is at the foot of the window, and would cover a toast. */
-:root:has(#notices p) .toasts { --toasts-inset: 2.25rem 0.5rem auto auto; }
+.unsaved .toasts { --toasts-inset: 2.25rem 0.5rem auto auto; }
 
 @media (max-width: 80rem) {
   .page > header { grid-template: "title tools" "hint hint" / 1fr auto; }

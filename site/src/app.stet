@@ -38,6 +38,7 @@ task arrive { await sharing.open_link() }
 view Page() {
   <div
     class="page dark"
+    class.unsaved={progress.is_open_table_unsaved}
     on.keydown={commands.hear(event)}
     on.keyup={hand.release_key(event)}
     on.pointerup={hand.release(event.id)}
