@@ -1,6 +1,7 @@
 import test_tabs { BrowserTab, css, open_tab, wait }
 import ./helpers {
-  answer, ask_carpenter, carpenter_says, counts, has_peg, is_at, pass_and_skip, peg_counts,
+  aim, answer, ask_carpenter, carpenter_says, counts, drag, has_peg, is_at, pass_and_skip,
+  peg_counts,
 }
 
 with test_tabs
@@ -139,8 +140,8 @@ test "pegs match their handles, lie under the line, take no presses and aren't s
 
   // A press on a peg goes through to the cloth, and aims.
   expect has_peg(tab, 6, -310, 0)
-  helpers.drag(tab, (-310.0, 0.0), (-310.0, 0.0))
-  expect helpers.aim(tab).is_near(299.1, 0.3) and is_at(tab, "Left handle", -400.0, 0.0)
+  drag(tab, (-310.0, 0.0), (-310.0, 0.0))
+  expect aim(tab).is_near(299.1, 0.3) and is_at(tab, "Left handle", -400.0, 0.0)
 }
 
 fn style(tab: BrowserTab, selector: Str) -> Text? { tab.attribute(css(selector), "style") }

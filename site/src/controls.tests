@@ -1,5 +1,7 @@
 import test_tabs { css, open_tab, role, wait }
-import ./helpers { aim, counts, drag, hold, is_at, news, pass_and_skip, point, rim_path, string }
+import ./helpers {
+  aim, counts, drag, hold, is_at, lit_shape, news, pass_and_skip, piece, point, rim_path, string,
+}
 
 with test_tabs
 
@@ -7,9 +9,9 @@ test "a shape's button is lit until its rim is bent, and pressing it again unben
   tab = open_tab("/")
   tab.click("Round")
   expect is_at(tab, "Right handle", 290.0, 0.0)
-  expect tab.texts(css(".shapes [aria-pressed=true]")) == ["Round"]
-  tab.press_in(css("[aria-label='Right handle']"), "right")
-  expect tab.count(css(".shapes [aria-pressed=true]")) == 0
+  expect lit_shape(tab) == ["Round"]
+  tab.press_in(piece("Right handle"), "right")
+  expect lit_shape(tab).is_empty()
   tab.click("Round")
   expect is_at(tab, "Right handle", 290.0, 0.0)
 }

@@ -1,15 +1,12 @@
 import test_tabs { BrowserTab, css, open_tab, wait }
-import ./helpers { aim, counts, drag, is_at, news, pass_and_skip, position, rim_path }
+import ./helpers {
+  aim, counts, drag, is_at, news, pass_and_skip, piece, position, rim_path, solve_supper,
+}
 import ./rules/vector { Vector }
 
 with test_tabs
 
 fn story_title(tab: BrowserTab) -> List<Text> { tab.texts(css(".story h2")) }
-
-// The first dinner opens at 4°, and 8° is fair.
-fn solve_supper(tab: BrowserTab) {
-  for _ in 0..4 { tab.click("Turn right 1°") }
-}
 
 test "a dinner is won by a fair shot that reaches its end, and is remembered" {
   tab = open_tab("/")
@@ -65,7 +62,7 @@ test "a glued cellar can't be turned in any way, and the dinner is won by bendin
   drag(tab, (0.0, 0.0), (50.0, 0.0))
   expect aim(tab) == 80.0 and tab.is_disabled("Turn left 1°") and tab.is_disabled("Undo")
 
-  for _ in 0..8 { tab.press_in(css("[aria-label='Bottom handle']"), "up") }
+  for _ in 0..8 { tab.press_in(piece("Bottom handle"), "up") }
   pass_and_skip(tab)
   expect tab.is_visible("A glued cellar, made fair")
 }
@@ -74,7 +71,7 @@ test "a bend that would push the glued saltcellar is refused, and the one before
   tab = open_tab("/")
   tab.click("Six dinners")
   tab.click("A glued cellar")
-  for _ in 0..10 { tab.press_in(css("[aria-label='Bottom handle']"), "up") }
+  for _ in 0..10 { tab.press_in(piece("Bottom handle"), "up") }
   expect news(tab) == ["The carpenter refuses", "The rim would push the glued saltcellar."]
   expect is_at(tab, "Bottom handle", -65.0, 175.0) and tab.count(css(".refused")) == 1
   expect position(tab, css(".salt")) == Vector { x: -20.0, y: 150.0 }

@@ -1,5 +1,7 @@
 import test_tabs { css, open_tab, wait }
-import ./helpers { aim, counts, drag, hold, is_at, news, pass_and_skip, point, rim_path }
+import ./helpers {
+  aim, counts, drag, hold, is_at, link_to, news, pass_and_skip, piece, point, position, rim_path,
+}
 
 with test_tabs
 
@@ -101,8 +103,8 @@ test "a change while the salt is rolling stops it" {
 
 test "the arrow keys move whichever piece has the focus" {
   tab = open_tab("/")
-  tab.press_in(css("[aria-label='Top handle']"), "down")
-  tab.press_in(css("[aria-label='Saltcellar']"), "left")
+  tab.press_in(piece("Top handle"), "down")
+  tab.press_in(piece("Saltcellar"), "left")
   expect is_at(tab, "Top handle", 0.0, -250.0) and is_at(tab, "Saltcellar", -50.0, 150.0)
   expect aim(tab) == 82.0
 }
@@ -128,15 +130,15 @@ test "the stadium can be made shorter by a hand that isn't quite level" {
   if is_mirrored { tab.click("Mirror my pulls") }
   for i in 1..stops.size {
     drag(tab, stops[i - 1], stops[i])
-    handle = helpers.position(tab, css("[aria-label='{label}']"))
+    handle = position(tab, piece(label))
     expect news(tab)[0] == "Take aim" and tab.count(css(".refused")) == 0
     expect (handle.x - stops[i].0).hypot(handle.y - stops[i].1) <= 10.0
   }
 }
 
 test "an arrow key is followed exactly, so it's told when a short stadium can't take a step" {
-  tab = open_tab("/?table=stadium_0_3_60_12_0_0_0_0_0_0_-210" + "_0".repeat(11))
-  tab.press_in(css("[aria-label='Right handle']"), "down")
+  tab = open_tab(link_to("stadium_0_3_60_12_0_0_0_0_0_0_-210"))
+  tab.press_in(piece("Right handle"), "down")
   expect news(tab) == ["The carpenter refuses", "The rim can't bend that sharply."]
   expect is_at(tab, "Right handle", 190.0, 0.0)
 }

@@ -2,7 +2,10 @@
 // kept, and it's one step at most. A gesture that scrolls changes nothing.
 import random { Rng }
 import test_tabs { BrowserTab, css, open_tab }
-import ./helpers { open_phone, pass_and_skip, position, roll_and_skip, table_shown, track_point }
+import ./helpers {
+  hold_key, leave_window, open_phone, pass_and_skip, piece, position, roll_and_skip, table_shown,
+  track_point,
+}
 
 with test_tabs
 
@@ -20,7 +23,7 @@ fn draw_route(tab: BrowserTab, part: Part, edit rng: Rng) -> (Text, List<(F64, F
     return (label, shares.map(share => track_point(tab, label, share)))
   }
 
-  at = position(tab, css("[aria-label='{pieces[rng.below(pieces.size)]}']"))
+  at = position(tab, piece(pieces[rng.below(pieces.size)]))
   (x, y) = if part == :piece { (at.x, at.y) } else { (40.0, -60.0) }
   var route: List<(F64, F64)> = [(x, y)]
   for _ in 0..3 {
@@ -41,7 +44,7 @@ fn make_gesture(tab: BrowserTab, target: Str, route: [(F64, F64)], ending: Endin
   tab.point_at(target, route[0].0, route[0].1)
   tab.pointer_down()
   for i, (x, y) in route[1..] {
-    if i == 1 and ending == :window_is_left { helpers.leave_window(tab) }
+    if i == 1 and ending == :window_is_left { leave_window(tab) }
     tab.point_at(target, x, y)
   }
 
@@ -117,11 +120,11 @@ const held_keys: List<Text> = ["left", "right", "up", "down", "pageup", "pagedow
 type Meanwhile = nothing | shift_is_held | focus_moves | help_opens | window_is_left
 
 fn make_hold(tab: BrowserTab, key: Str, meanwhile: Meanwhile) {
-  helpers.hold_key(tab, key, 3)
+  hold_key(tab, key, 3)
   match meanwhile {
     :nothing => {}
     :shift_is_held => {
-      helpers.hold_key(tab, "shift", 1)
+      hold_key(tab, "shift", 1)
       tab.key_repeat(key)
       tab.key_up("shift")
       tab.key_repeat(key)
@@ -131,7 +134,7 @@ fn make_hold(tab: BrowserTab, key: Str, meanwhile: Meanwhile) {
       tab.key_repeat(key)
     }
     :help_opens => tab.press("?")
-    :window_is_left => helpers.leave_window(tab)
+    :window_is_left => leave_window(tab)
   }
 
   tab.key_up(key)
@@ -142,7 +145,7 @@ test "one hold of a key is one step at most, wherever the focus is and whatever 
   set_time_limit(5m)
   var rng = random.new(each(0..2))
   (tab, other) = (open_tab("/"), open_tab("/"))
-  targets = sliders + pieces.map(label => css("[aria-label='{label}']")) + ["Egg", "Turn right 1°"]
+  targets = sliders + pieces.map(label => piece(label)) + ["Egg", "Turn right 1°"]
   for target in targets {
     for key in held_keys {
       meanwhile = Meanwhile.all[rng.below(Meanwhile.all.size)]

@@ -1,5 +1,5 @@
-// Ways to read the page back, which the page tests share.
-import test_tabs { BrowserTab, becomes_true, css, open_blank_tab }
+// Ways to work the page and read it back, which the page tests share.
+import test_tabs { BrowserTab, becomes_true, css, open_blank_tab, open_tab }
 import ./rules/vector { Vector }
 
 pub fn news(tab: BrowserTab) -> List<Text> { tab.texts(css(".news > *")) }
@@ -21,7 +21,7 @@ pub fn roll_and_skip(tab: BrowserTab) {
   tab.click("Skip to the end")
 }
 
-pub fn number(tab: BrowserTab, selector: Str, attribute: Str) -> F64 {
+fn number(tab: BrowserTab, selector: Str, attribute: Str) -> F64 {
   tab.attribute(css(selector), attribute)?.to_float() else panic("{selector} has no {attribute}")
 }
 
@@ -48,9 +48,20 @@ pub fn position(tab: BrowserTab, target: Str) -> Vector {
   Vector { x: x.to_float() else panic("no x"), y: y?.to_float() else panic("no y") }
 }
 
+// A handle or the saltcellar, as a target.
+pub fn piece(label: Str) -> Text { css("[aria-label='{label}']") }
+
 pub fn is_at(tab: BrowserTab, label: Str, x: F64, y: F64) -> Bool {
-  position(tab, css("[aria-label='{label}']")).distance_to(Vector { x, y }) < 1.5
+  position(tab, piece(label)).distance_to(Vector { x, y }) < 1.5
 }
+
+fn reach_circle(seat: Int) -> Text { ".reaches > :nth-child({seat + 1}) .reach" }
+
+pub fn reach_center(tab: BrowserTab, seat: Int) -> Vector {
+  Vector { x: number(tab, reach_circle(seat), "cx"), y: number(tab, reach_circle(seat), "cy") }
+}
+
+pub fn reach_radius(tab: BrowserTab, seat: Int) -> F64 { number(tab, reach_circle(seat), "r") }
 
 pub fn rim_path(tab: BrowserTab) -> Text { tab.attribute(css(".cloth"), "d") else "" }
 
@@ -97,6 +108,30 @@ pub fn ask_carpenter(tab: BrowserTab) -> Text {
   answer(tab)
 }
 
+// The address of a link in the older form, which has no `v2_` or `_end`. Its fields are the shape,
+// the aim, the guests, the reach and the bounces, and then an x and a y for the salt and for each
+// of the eight pulls. Those that are left off are 0.
+pub fn link_to(fields: Str) -> Text {
+  "/?table={fields}" + "_0".repeat(23 - fields.split('_').list().size)
+}
+
+// In a browser that has won no dinner, "Six dinners" begins at Supper for five.
+pub fn open_supper() -> BrowserTab {
+  tab = open_tab("/")
+  tab.click("Six dinners")
+  tab
+}
+
+// This turns from 4°, which is where Supper for five opens.
+pub fn aim_at_supper(tab: BrowserTab, degrees: Int) {
+  for _ in 4..degrees { tab.click("Turn right 1°") }
+}
+
+// Supper for five is fair at 8°. The salt still has to be passed.
+pub fn solve_supper(tab: BrowserTab) { aim_at_supper(tab, 8) }
+
+pub fn score(tab: BrowserTab) -> List<Text> { tab.texts(css(".score, .unaided")) }
+
 pub fn open_phone(width: Int, height: Int) -> BrowserTab {
   tab = open_blank_tab()
   tab.add_touch_screen()
@@ -115,7 +150,7 @@ pub fn track_point(tab: BrowserTab, label: Str, share: F64) -> (F64, F64) {
 pub fn table_shown(tab: BrowserTab) -> List<Text> {
   amounts = tab.texts(css(".amount"))
   expect ["Guests", "Reach", "Bounces"].map(label => tab.value(label)) == amounts
-  salt = tab.attribute(css("[aria-label='Saltcellar']"), "transform") else ""
+  salt = tab.attribute(piece("Saltcellar"), "transform") else ""
   amounts + tab.texts(css(".bearing")) + [salt, rim_path(tab)]
 }
 

@@ -1,6 +1,6 @@
 // Keys that are held down.
-import test_tabs { BrowserTab, css, open_tab }
-import ./helpers { aim, hold_key, is_at, leave_window, lit_shape }
+import test_tabs { BrowserTab, open_tab }
+import ./helpers { aim, hold, hold_key, is_at, leave_window, lit_shape, piece, point, table_shown }
 
 with test_tabs
 
@@ -43,7 +43,7 @@ test "a hold of a thousand repeats leaves the earlier tables in Undo" {
 
 test "a hold on a handle or a slider is one step" {
   tab = open_tab("/")
-  tab.focus(css("[aria-label='Right handle']"))
+  tab.focus(piece("Right handle"))
   sweep(tab, "left", 9)
   expect is_at(tab, "Right handle", 300.0, 0.0)
   tab.click("Undo")
@@ -129,12 +129,12 @@ test "a hold is kept when Command is let go, since a Mac may never report its ow
 
 test "a key that's pressed in the middle of a drag ends the drag, and the table is kept" {
   (tab, other) = (open_tab("/"), open_tab("/"))
-  helpers.hold(tab, 0.0, -260.0)
-  helpers.point(tab, 0.0, -200.0)
+  hold(tab, 0.0, -260.0)
+  point(tab, 0.0, -200.0)
   tab.press("shift+right")
-  shown = helpers.table_shown(tab)
-  helpers.point(tab, 0.0, -150.0)
+  shown = table_shown(tab)
+  point(tab, 0.0, -150.0)
   tab.pointer_up()
-  expect helpers.table_shown(tab) == shown and helpers.table_shown(other) == shown
+  expect table_shown(tab) == shown and table_shown(other) == shown
   expect_undo_to_give(tab, [82.0])
 }

@@ -1,7 +1,7 @@
 // Measures the page in Chromium, for things that cover each other or are off the screen.
 import random
 import test_tabs { BoundingBox, BrowserTab, becomes_true, css, open_tab, role, wait }
-import ./helpers { drag, pass_and_skip, roll_and_skip }
+import ./helpers { drag, link_to, open_phone, pass_and_skip, roll_and_skip, solve_supper }
 import ./rules/link
 import ./rules/plan { Plan }
 import ./rules/samples
@@ -25,12 +25,17 @@ fn expect_names_to_cover_nothing(tab: BrowserTab) {
   }
 }
 
-test "at a narrow waist, each name can be read beside its own guest" {
+fn open_narrow_waist() -> BrowserTab {
   tab = open_tab("/")
   tab.click("Six dinners")
   tab.click("The banquet")
   tab.click("Mirror my pulls")
   drag(tab, (0.0, -150.0), (0.0, -40.0))
+  tab
+}
+
+test "at a narrow waist, each name can be read beside its own guest" {
+  tab = open_narrow_waist()
 
   // A phone's names are a third larger than its other parts, so their middles are farther out.
   (width, farthest) = each((1280, 1.6), (390, 2.0))
@@ -52,14 +57,7 @@ test "at a narrow waist, each name can be read beside its own guest" {
 const tiny_table = "/?table=round_900_12_100_36_0_0_0_220_0_0_-220_0_0_0_0_-220_0_0_220_0_0_0"
 
 fn open_crowded(is_tiny: Bool) -> BrowserTab {
-  if is_tiny { return open_tab(tiny_table) }
-
-  tab = open_tab("/")
-  tab.click("Six dinners")
-  tab.click("The banquet")
-  tab.click("Mirror my pulls")
-  drag(tab, (0.0, -150.0), (0.0, -40.0))
-  tab
+  if is_tiny { open_tab(tiny_table) } else { open_narrow_waist() }
 }
 
 // These are all round, so their boxes may overlap at the corners.
@@ -152,14 +150,14 @@ test "so they are in any wide window, with the tallest table, the longest verdic
   set_time_limit(3m)
   (width, height) =
     each((568, 320), (667, 375), (844, 330), (932, 430), (1024, 500), (1024, 600), (1280, 800))
-  tab = open_tab("/?table=round_150_12_40_12_0_0" + "_0".repeat(16))
+  tab = open_tab(link_to("round_150_12_40_12"))
   tab.resize(width, height)
   pass_and_skip(tab)
   expect tab.has_text(css(".news"), "The salt never reached Bo, Cleo, Dev, Edie, Finn, Hana")
   expect_to_be_in_view(tab, width, height)
 
   tab.click("Six dinners")
-  for _ in 0..4 { tab.click("Turn right 1°") }
+  solve_supper(tab)
   pass_and_skip(tab)
   expect tab.is_visible("Next dinner")
   expect_to_be_in_view(tab, width, height)
@@ -179,7 +177,7 @@ test "the verdict and every button are whole and apart, before and after a roll"
     each((1366, 768), (390, 844), (844, 390), (320, 568), (568, 320), (600, 900), (1024, 600))
   tab = open_tab("/")
   tab.click("Six dinners")
-  for _ in 0..4 { tab.click("Turn right 1°") }
+  solve_supper(tab)
   tab.resize(width, height)
   pass_and_skip(tab)
   expect_buttons_to_fit(tab, width, height, ["Next dinner", "Roll on", "Pass it again"])
@@ -227,7 +225,7 @@ fn expect_help_at_its_title(tab: BrowserTab, height: Int) {
 test "the help opens at its title, even after it has been read to its end" {
   set_time_limit(3m)
   (width, height) = each((390, 844), (844, 390), (375, 667), (320, 568), (1366, 650))
-  tab = if width < 1000 { helpers.open_phone(width, height) } else { open_tab("/") }
+  tab = if width < 1000 { open_phone(width, height) } else { open_tab("/") }
   tab.resize(width, height)
   tab.click("How to play")
   expect_help_at_its_title(tab, height)
@@ -265,7 +263,7 @@ test "in any window, the help opens at its title, and the keyboard can reach its
 test "when storage is full, the page's notice doesn't cover what's said of a link" {
   set_time_limit(3m)
   (width, height) = each((390, 844), (320, 568), (844, 390), (700, 900), (1366, 768))
-  tab = helpers.open_phone(width, height)
+  tab = open_phone(width, height)
   tab.set_storage_full(true)
   tab.visit(tiny_table)
   wait(1s)

@@ -1,5 +1,5 @@
 import test_tabs { css, open_tab, wait }
-import ./helpers { counts, news, number, pass_and_skip, position, string }
+import ./helpers { counts, news, pass_and_skip, position, reach_center, reach_radius, string }
 import ./rules/vector { Vector }
 
 with test_tabs
@@ -50,9 +50,7 @@ test "each count is how often the drawn string enters that guest's drawn circle"
   pass_and_skip(tab)
   points = string(tab)
   for seat, count in counts(tab) {
-    circle = ".reaches > :nth-child({seat + 1}) .reach"
-    center = Vector { x: number(tab, circle, "cx"), y: number(tab, circle, "cy") }
-    expect count == entries(points, center, number(tab, circle, "r"))
+    expect count == entries(points, reach_center(tab, seat), reach_radius(tab, seat))
   }
 }
 
@@ -65,9 +63,7 @@ test "as the salt rolls, each count keeps up with the string so far, and never f
     wait(300ms)
     points = string(tab)
     for seat, count in counts(tab) {
-      circle = ".reaches > :nth-child({seat + 1}) .reach"
-      center = Vector { x: number(tab, circle, "cx"), y: number(tab, circle, "cy") }
-      expect count == entries(points, center, 90.0) and count >= before[seat]
+      expect count == entries(points, reach_center(tab, seat), 90.0) and count >= before[seat]
     }
 
     before = counts(tab)

@@ -1,6 +1,6 @@
 // Reads the drawing back, and compares it with geometry that's worked out here.
-import test_tabs { BrowserTab, css, open_tab, wait }
-import ./helpers { counts, number, pass_and_skip, position, rim_path, string }
+import test_tabs { css, open_tab, wait }
+import ./helpers { counts, pass_and_skip, position, reach_center, rim_path, string }
 import ./rules/vector { Vector }
 
 with test_tabs
@@ -11,11 +11,6 @@ fn points_in(text: Str) -> List<Vector> {
     (x, y) = word.cut(',')
     Vector { x: try x.to_float(), y: try y?.to_float() }
   })
-}
-
-fn reach_center(tab: BrowserTab, seat: Int) -> Vector {
-  circle = ".reaches > :nth-child({seat + 1}) .reach"
-  Vector { x: number(tab, circle, "cx"), y: number(tab, circle, "cy") }
 }
 
 test "the rim that's drawn for the stadium is a stadium, between its joints too" {

@@ -2,7 +2,9 @@
 import json
 import random
 import test_tabs { BrowserTab, css, open_tab, wait }
-import ./helpers { aim, counts, drag, is_at, pass_and_skip, rim_path }
+import ./helpers {
+  aim, counts, drag, hold, is_at, pass_and_skip, piece, point, position, rim_path, solve_supper,
+}
 import ./rules/dinners { Dinner }
 import ./rules/history { History }
 import ./rules/plan { Plan }
@@ -37,7 +39,7 @@ test "two tabs share a dinner, and a fair table wins nothing until the salt is p
   (first, second) = (open_tab("/"), open_tab("/"))
   first.click("Six dinners")
   second.click("Six dinners")
-  for _ in 0..4 { first.click("Turn right 1°") }
+  solve_supper(first)
   expect aim(second) == 8.0
   expect first.is_visible("0 of 6 made fair") and second.is_visible("0 of 6 made fair")
 
@@ -58,14 +60,14 @@ test "a shot or a drag at one dinner isn't disturbed by another tab's work at th
   (dining, busy) = (open_tab("/"), open_tab("/"))
   go_to(dining, 5)
   pass_and_skip(dining)
-  helpers.hold(dining, 0.0, -150.0)
+  hold(dining, 0.0, -150.0)
   for place in [0, open_table] {
     go_to(busy, place)
     make_change(busy, place)
   }
 
   expect dining.is_visible("36 of 36 bounces")
-  helpers.point(dining, 0.0, -200.0)
+  point(dining, 0.0, -200.0)
   make_change(busy, open_table)
   dining.pointer_up()
   go_to(busy, 5)
@@ -77,7 +79,7 @@ test "a dinner that's been won is kept, and Next dinner picks up where that one 
   go_to(tab, 1)
   tab.click("Turn right 1°")
   tab.click("Supper for five")
-  for _ in 0..4 { tab.click("Turn right 1°") }
+  solve_supper(tab)
   pass_and_skip(tab)
   tab.click("Next dinner")
   expect aim(tab) == 129.0
@@ -89,10 +91,10 @@ test "a saved dinner that was edited or damaged gives way to its opening, and co
   tab = open_tab("/")
   tab.click("Peanut")
   tab.click("Six dinners")
-  for _ in 0..4 { tab.click("Turn right 1°") }
+  solve_supper(tab)
   pass_and_skip(tab)
   tab.click("The banquet")
-  tab.press_in(css("[aria-label='Top handle']"), "up")
+  tab.press_in(piece("Top handle"), "up")
   tab.click("Match night")
   tab.click("Turn right 1°")
   saved = tab.stored(:local, "dinner-stadium") else panic("it wasn't saved")
@@ -188,7 +190,7 @@ fn go_to(tab: BrowserTab, wanted: Int) {
 // The glued cellar's handle is raised by a unit, and any other table's aim is turned by a degree.
 fn make_change(tab: BrowserTab, place: Int) {
   if Dinner.all.get(place) == :egg {
-    tab.press_in(css("[aria-label='Top handle']"), "shift+up")
+    tab.press_in(piece("Top handle"), "shift+up")
   } else {
     tab.click("Turn right 1°")
   }
@@ -197,7 +199,7 @@ fn make_change(tab: BrowserTab, place: Int) {
 fn expect_to_show(tab: BrowserTab, place: Int, row: Row) {
   changes = F64(row.changes[row.at])
   if Dinner.all.get(place) == :egg {
-    expect helpers.position(tab, css("[aria-label='Top handle']")).y == -265.0 - changes
+    expect position(tab, piece("Top handle")).y == -265.0 - changes
   } else {
     expect aim(tab) == [4.0, 128.0, 35.0, 80.0, 60.0, 20.0, 82.0][place] + changes
   }

@@ -1,6 +1,8 @@
 import test_tabs { BrowserTab, css, open_tab, wait }
-import ./helpers { ask_carpenter, carpenter_says, counts, news, pass_and_skip, position }
-import ./helpers { roll_and_skip, string }
+import ./helpers {
+  aim_at_supper, ask_carpenter, carpenter_says, counts, news, open_supper, pass_and_skip, piece,
+  position, roll_and_skip, score, string,
+}
 import ./rules/link
 import ./rules/plan { Spot }
 
@@ -162,16 +164,12 @@ test "Undo and Redo outlast a roll, and using one forgets it, even as the salt r
   expect tally(tab) == "0 of 48 bounces" and news(tab)[0] == "Take aim"
 }
 
-// Supper opens at 4°.
 fn pass_at_supper(degrees: Int) -> BrowserTab {
-  tab = open_tab("/")
-  tab.click("Six dinners")
-  for _ in 4..degrees { tab.click("Turn right 1°") }
+  tab = open_supper()
+  aim_at_supper(tab, degrees)
   pass_and_skip(tab)
   tab
 }
-
-fn score(tab: BrowserTab) -> List<Text> { tab.texts(css(".score, .unaided")) }
 
 test "a dinner's shot can be rolled on, and leaving the dinner forgets that" {
   tab = pass_at_supper(4)
@@ -217,9 +215,9 @@ test "rolling on takes a refusal off the screen" {
   tab = open_tab("/")
   tab.click("Six dinners")
   tab.click("A glued cellar")
-  for _ in 0..9 { tab.press_in(css("[aria-label='Bottom handle']"), "up") }
+  for _ in 0..9 { tab.press_in(piece("Bottom handle"), "up") }
   pass_and_skip(tab)
-  tab.press_in(css("[aria-label='Bottom handle']"), "up")
+  tab.press_in(piece("Bottom handle"), "up")
   expect news(tab)[0] == "The carpenter refuses"
   tab.press("r")
   expect news(tab)[0] == "There it goes…" and tally(tab) == "36 of 48 bounces"

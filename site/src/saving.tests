@@ -1,6 +1,6 @@
 import random
-import test_tabs { BrowserTab, css, open_tab, wait }
-import ./helpers { aim, is_at }
+import test_tabs { BrowserTab, open_tab, wait }
+import ./helpers { aim, is_at, link_to, lit_shape }
 import ./rules/shape { Shape }
 
 with test_tabs
@@ -19,8 +19,7 @@ data Table { shape: Shape, degrees: Int }
 type Step = choose_a_shape | turn | follow_a_link | undo | redo | reload | play_a_dinner
 
 fn shows(tab: BrowserTab, wanted: Table) -> Bool {
-  tab.texts(css(".shapes [aria-pressed=true]")) == [wanted.shape.label]
-    and aim(tab) == F64(wanted.degrees)
+  lit_shape(tab) == [wanted.shape.label] and aim(tab) == F64(wanted.degrees)
 }
 
 // The model is every table that has been laid, in order, and which of them is on show.
@@ -43,7 +42,7 @@ test "there's one open table, and Undo leads back through all that it has been, 
       }
       :follow_a_link => {
         changed = Table { shape: Shape.all[rng.below(Shape.all.size)], degrees: rng.below(300) }
-        tab.visit("/?table={changed.shape.name}_{changed.degrees * 10}_3_60_12" + "_0".repeat(18))
+        tab.visit(link_to("{changed.shape.name}_{changed.degrees * 10}_3_60_12"))
         wait(300ms)
       }
       :undo => {

@@ -1,15 +1,15 @@
 import random
 import test_tabs { css, open_blank_tab, open_tab, wait }
-import ./helpers { aim, counts, is_at, news, pass_and_skip, rim_path, string }
+import ./helpers { aim, counts, is_at, link_to, news, pass_and_skip, piece, rim_path, string }
 
 with test_tabs
 
-const round_for_three = "/?table=round_900_3_60_12_0_-145" + "_0".repeat(16)
+const round_for_three = link_to("round_900_3_60_12_0_-145")
 
 test "a friend who follows a link gets the same table and the same shot" {
   tab = open_tab("/")
   tab.click("Stadium")
-  tab.press_in(css("[aria-label='Lower left handle']"), "up")
+  tab.press_in(piece("Lower left handle"), "up")
   tab.type("Guests", "9")
   tab.click("Copy a link to this table")
   (_, query) = (tab.copied() else "").cut('?')
@@ -39,7 +39,7 @@ test "a damaged link is explained" {
 }
 
 test "a link can't bring in a rim that crosses itself" {
-  tab = open_tab("/?table=stadium_0_3_60_12_0_0_0_520" + "_0".repeat(14))
+  tab = open_tab(link_to("stadium_0_3_60_12_0_0_0_520"))
   expect news(tab) == ["The carpenter refuses", "The rim would cross itself."]
   expect is_at(tab, "Top handle", 0.0, -260.0) and counts(tab).size == 6
   expect tab.is_disabled("Undo") and not tab.has_text(css("body"), "the table from your link")
@@ -76,9 +76,7 @@ test "the table that a link replaced can still be had after the tab is closed" {
 fn copied_address() -> Text {
   tab = open_tab("/", browser: "sender")
   tab.click("Round")
-  for _ in 0..4 {
-    tab.press_in(css("[aria-label='Upper left handle']"), "down")
-  }
+  for _ in 0..4 { tab.press_in(piece("Upper left handle"), "down") }
 
   tab.click("Copy a link to this table")
   "/?{(tab.copied() else "").cut('?').1 else ""}"
@@ -124,7 +122,7 @@ test "a link says that it has opened only if it's a step, and otherwise stays in
   var aims: List<F64> = [82.0, 83.0]
   for degrees in 100..108 {
     mishap = Mishap.all[rng.below(Mishap.all.size)]
-    address = "/?table=egg_{degrees * 10}_3_60_12" + "_0".repeat(18)
+    address = link_to("egg_{degrees * 10}_3_60_12")
     tab = open_blank_tab()
     older = tab.stored(:local, "open-table")
     tab.set_storage_full(mishap == :storage_is_full)
@@ -153,7 +151,7 @@ test "a link says that it has opened only if it's a step, and otherwise stays in
 
 test "a link that's waiting its turn stays in the address, and goes to the open table" {
   first = open_tab(round_for_three)
-  address = "/?table=egg_1000_3_60_12" + "_0".repeat(18)
+  address = link_to("egg_1000_3_60_12")
   second = open_tab(address)
   expect second.address() == address and not second.is_visible(opened)
   second.click("Six dinners")

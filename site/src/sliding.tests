@@ -1,7 +1,7 @@
 // The sliders under a finger.
 import test_tabs { BrowserTab, css }
 import ./helpers {
-  counts, lit_shape, open_phone, pass_and_skip, roll_and_skip, string, track_point,
+  counts, lit_shape, open_phone, pass_and_skip, roll_and_skip, string, table_shown, track_point,
 }
 
 with test_tabs
@@ -74,13 +74,13 @@ test "a swipe that scrolls from a slider leaves the table, its string, Undo and 
 
 test "a second finger, on the cloth or on another slider, doesn't take over from a slide" {
   tab = open_phone(390, 844)
-  before = helpers.table_shown(tab)
+  before = table_shown(tab)
   slide_guests_to_ten(tab)
   (target, (x, y)) = each((css(".room"), (0.0, 0.0)), ("Reach", track_point(tab, "Reach", 0.2)))
   tab.finger_down(target, x, y, finger: 2)
   tab.finger_move(target, x + 40.0, y, finger: 2)
   tab.finger_up(finger: 2)
-  expect tab.value("Guests") == "10" and helpers.table_shown(tab)[1..] == before[1..]
+  expect tab.value("Guests") == "10" and table_shown(tab)[1..] == before[1..]
   tab.cancel_touch()
-  expect helpers.table_shown(tab) == before and tab.is_disabled("Undo")
+  expect table_shown(tab) == before and tab.is_disabled("Undo")
 }

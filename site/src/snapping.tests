@@ -1,7 +1,7 @@
 import test_tabs { BrowserTab, css, open_tab, wait }
 import ./helpers {
-  answer, ask_carpenter, carpenter_says, counts, drag, has_peg, hold, is_at, pass_and_skip,
-  peg_counts, point, position,
+  answer, ask_carpenter, carpenter_says, counts, drag, has_peg, hold, is_at, link_to, pass_and_skip,
+  peg_counts, piece, point, position,
 }
 import ./rules/vector { Vector }
 
@@ -9,9 +9,7 @@ with test_tabs
 
 const searching = "He's trying every bend…"
 
-fn upper_right(tab: BrowserTab) -> Vector {
-  position(tab, css("[aria-label='Upper right handle']"))
-}
+fn upper_right(tab: BrowserTab) -> Vector { position(tab, piece("Upper right handle")) }
 
 test "a held handle shows only its own pegs, which stay put, and snaps onto one that's near" {
   set_time_limit(3m)
@@ -54,7 +52,7 @@ test "a mirrored peg that pushes the salt is fair from where it's pushed to" {
 test "a still press or a drag that's put back keeps his answer, and arrow keys never snap" {
   set_time_limit(3m)
   tab = open_tab("/")
-  tab.press_in(css("[aria-label='Upper right handle']"), "left")
+  tab.press_in(piece("Upper right handle"), "left")
   _ = ask_carpenter(tab)
   (pegs, start) = (peg_counts(tab), upper_right(tab))
   expect has_peg(tab, 1, 263, -184)
@@ -67,7 +65,7 @@ test "a still press or a drag that's put back keeps his answer, and arrow keys n
   tab.pointer_up()
   expect upper_right(tab) == start and peg_counts(tab) == pegs
 
-  tab.press_in(css("[aria-label='Upper right handle']"), "shift+left")
+  tab.press_in(piece("Upper right handle"), "shift+left")
   expect upper_right(tab).x.is_near(start.x - 1.0, 0.01) and carpenter_says(tab) == searching
 }
 
@@ -104,7 +102,7 @@ test "dragging the salt, the aim or a slider takes his answer away before it's l
 
 test "on a short stadium, snapping comes before leveling" {
   set_time_limit(3m)
-  tab = open_tab("/?table=stadium_20_3_100_12_0_0_0_0_0_0_-200" + "_0".repeat(11))
+  tab = open_tab(link_to("stadium_20_3_100_12_0_0_0_0_0_0_-200"))
   drag(tab, (200.0, 0.0), (187.0, 3.0))
   expect is_at(tab, "Right handle", 187.0, 0.0)
   tab.click("Undo")

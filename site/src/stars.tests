@@ -1,28 +1,16 @@
 import test_tabs { BrowserTab, css, open_tab, wait }
-import ./helpers { counts, pass_and_skip }
+import ./helpers { counts, open_supper, pass_and_skip, piece, score, solve_supper }
 import ./rules/dinners { Dinner }
 
 with test_tabs
 
 const warning = "Asking for help would forfeit this dinner's star."
 
-fn score(tab: BrowserTab) -> List<Text> { tab.texts(css(".score, .unaided")) }
-
 // The places in the menu of the dinners that have a star, counting from 0.
 fn stars(tab: BrowserTab) -> List<Int> {
   List
     .filled_by(6, i => Int(i))
     .filter(i => tab.count(css(".dinners > :nth-child({i + 1}) .star")) == 1)
-}
-
-fn at_supper() -> BrowserTab {
-  tab = open_tab("/")
-  tab.click("Six dinners")
-  tab
-}
-
-fn aim_fairly(tab: BrowserTab) {
-  for _ in 0..4 { tab.click("Turn right 1°") }
 }
 
 fn ask_and_stop(tab: BrowserTab, helper: Str) {
@@ -35,7 +23,7 @@ test "a win without help earns a star, and help in a tab that has closed still f
   expect not tab.is_visible(warning)
   tab.click("Six dinners")
   expect not tab.is_checked("Ask the butler") and tab.is_visible(warning)
-  aim_fairly(tab)
+  solve_supper(tab)
   expect stars(tab) == []
   pass_and_skip(tab)
   expect stars(tab) == [0] and not tab.is_visible(warning)
@@ -52,7 +40,7 @@ test "a win without help earns a star, and help in a tab that has closed still f
   tab.click("Six dinners")
   for _ in 0..2 { tab.click("A glued cellar") }
   expect not tab.is_visible(warning)
-  for _ in 0..4 { tab.press_in(css("[aria-label='Bottom handle']"), "up") }
+  for _ in 0..4 { tab.press_in(piece("Bottom handle"), "up") }
   pass_and_skip(tab)
   expect counts(tab) == [7, 8, 8, 7, 7]
   expect score(tab) == ["2 of 6 made fair", "1 of 6 unaided"] and stars(tab) == [0]
@@ -65,26 +53,26 @@ test "a dinner that was won before there were stars has none, and earns it by a 
   tab.click("Six dinners")
   tab.click("Supper for five, made fair")
   expect score(tab) == ["1 of 6 made fair", "0 of 6 unaided"] and tab.is_visible(warning)
-  aim_fairly(tab)
+  solve_supper(tab)
   pass_and_skip(tab)
   expect score(tab) == ["1 of 6 made fair", "1 of 6 unaided"]
 }
 
 test "help is for good, whatever is undone, started over or reloaded" {
-  tab = at_supper()
+  tab = open_supper()
   tab.click("Turn right 1°")
   ask_and_stop(tab, "butler")
   tab.click(each("Undo", "Supper for five"))
   tab.reload()
   tab.click("Six dinners")
-  aim_fairly(tab)
+  solve_supper(tab)
   pass_and_skip(tab)
   expect score(tab) == ["1 of 6 made fair", "0 of 6 unaided"]
 }
 
 test "help while the salt is rolling forfeits the star, in this tab or another" {
-  (tab, other) = (at_supper(), at_supper())
-  aim_fairly(tab)
+  (tab, other) = (open_supper(), open_supper())
+  solve_supper(tab)
   tab.click("Pass the salt")
   wait(1s)
   ask_and_stop(each(tab, other), "butler")
@@ -95,8 +83,8 @@ test "help while the salt is rolling forfeits the star, in this tab or another" 
 }
 
 test "another tab's help or star counts even before this one has heard of it" {
-  tab = at_supper()
-  aim_fairly(tab)
+  tab = open_supper()
+  solve_supper(tab)
   saved = each(`"helped"`, `"starred"`)
   tab.store(:local, "star-supper", saved, is_heard: false)
   if saved == `"helped"` { pass_and_skip(tab) } else { tab.click("Ask the butler") }
@@ -106,7 +94,7 @@ test "another tab's help or star counts even before this one has heard of it" {
 test "help at one dinner, or damage to its record, costs only that dinner's star" {
   set_time_limit(2m)
   (dinner, is_damaged) = (each(Dinner.all), each(false, true))
-  tab = at_supper()
+  tab = open_supper()
   tab.click(dinner.title)
   if is_damaged {
     tab.store(:local, "star-{dinner.name}", "nonsense")
@@ -121,8 +109,8 @@ test "help at one dinner, or damage to its record, costs only that dinner's star
 }
 
 test "when storage is full, help still forfeits the star in that tab" {
-  tab = at_supper()
-  aim_fairly(tab)
+  tab = open_supper()
+  solve_supper(tab)
   tab.set_storage_full(true)
   ask_and_stop(tab, "butler")
   tab.set_storage_full(each(true, false))
@@ -132,7 +120,7 @@ test "when storage is full, help still forfeits the star in that tab" {
 
 test "both switches turn off at another table, but not at a fresh start or another tab's change" {
   set_time_limit(3m)
-  (tab, other) = (at_supper(), at_supper())
+  (tab, other) = (open_supper(), open_supper())
   for either in [tab, other] { either.click("The banquet") }
   for helper in ["butler", "carpenter"] { tab.click("Ask the {helper}") }
   other.click("Turn right 1°")
@@ -147,9 +135,9 @@ test "both switches turn off at another table, but not at a fresh start or anoth
 }
 
 test "going on to the next dinner with the butler asked doesn't cost its star" {
-  tab = at_supper()
+  tab = open_supper()
   tab.click("Ask the butler")
-  aim_fairly(tab)
+  solve_supper(tab)
   pass_and_skip(tab)
   tab.click("Next dinner")
   expect not tab.is_checked("Ask the butler") and tab.is_visible(warning)
