@@ -1,7 +1,5 @@
 import test_tabs { css, open_tab, role, wait }
-import ./helpers {
-  aim, counts, drag, hold, is_at, lit_shape, news, pass_and_skip, piece, point, rim_path, string,
-}
+import ./helpers { aim, counts, drag, is_at, lit_shape, news, pass_and_skip, piece, string }
 
 with test_tabs
 
@@ -45,39 +43,6 @@ test "the arrow keys on a slider move the slider, and not the aim" {
   tab = open_tab("/")
   tab.press_in("Guests", "right")
   expect counts(tab).size == 7 and aim(tab) == 82.0
-}
-
-test "mirrored pulls stretch the round table into an ellipse" {
-  tab = open_tab("/")
-  tab.click("Round")
-  tab.click("Mirror my pulls")
-  drag(tab, (290.0, 0.0), (400.0, 0.0))
-  expect is_at(tab, "Left handle", -400.0, 0.0) and is_at(tab, "Upper left handle", -282.8, -205.1)
-}
-
-test "a whole drag is one step to undo and redo" {
-  tab = open_tab("/")
-  before = rim_path(tab)
-  expect tab.is_disabled("Undo") and tab.is_disabled("Redo")
-  hold(tab, 400.0, 0.0)
-  point(tab, 350.0, 0.0)
-  point(tab, 300.0, 0.0)
-  tab.pointer_up()
-  tab.click("Undo")
-  expect rim_path(tab) == before and tab.is_disabled("Undo")
-  tab.press("ctrl+shift+z")
-  expect is_at(tab, "Right handle", 300.0, 0.0)
-}
-
-test "undoing in the middle of a drag ends the drag" {
-  tab = open_tab("/")
-  tab.click("Round")
-  hold(tab, 290.0, 0.0)
-  point(tab, 350.0, 0.0)
-  tab.press("ctrl+z")
-  point(tab, 250.0, 0.0)
-  tab.pointer_up()
-  expect is_at(tab, "Right handle", 400.0, 0.0) and not tab.is_disabled("Redo")
 }
 
 test "the forecast names the guests whom a shot will miss, and they're put out when it does" {

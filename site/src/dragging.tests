@@ -1,6 +1,9 @@
-import test_tabs { css, open_tab, wait }
+// What a drag does to the table, and then how it's kept, put back and undone.
+import random { Rng }
+import test_tabs { BrowserTab, css, open_tab, wait }
 import ./helpers {
-  aim, counts, drag, hold, is_at, link_to, news, pass_and_skip, piece, point, position, rim_path,
+  aim, counts, drag, expect_one_step_at_most, hold, is_at, leave_window, link_to, news, open_phone,
+  pass_and_skip, piece, point, position, rim_path, sliders, some_pieces, table_shown, track_point,
 }
 
 with test_tabs
@@ -17,6 +20,14 @@ test "a handle stops at the wall" {
   tab = open_tab("/")
   drag(tab, (400.0, 0.0), (570.0, 0.0))
   expect is_at(tab, "Right handle", 435.0, 0.0)
+}
+
+test "mirrored pulls stretch the round table into an ellipse" {
+  tab = open_tab("/")
+  tab.click("Round")
+  tab.click("Mirror my pulls")
+  drag(tab, (290.0, 0.0), (400.0, 0.0))
+  expect is_at(tab, "Left handle", -400.0, 0.0) and is_at(tab, "Upper left handle", -282.8, -205.1)
 }
 
 test "a press on the cloth aims at that point, and one on the floor does nothing" {
@@ -56,31 +67,6 @@ test "a rim that crosses itself is refused, and the table keeps its last good sh
   wait(3s)
   expect rim_path(tab) == good and tab.count(css(".refused")) == 0
   expect is_at(tab, "Upper right handle", 250.0, -140.0) and news(tab)[0] == "Take aim"
-}
-
-test "Escape puts a drag back" {
-  tab = open_tab("/")
-  before = rim_path(tab)
-  hold(tab, 400.0, 0.0)
-  point(tab, 300.0, 0.0)
-  expect rim_path(tab) != before
-  tab.press("escape")
-  point(tab, 250.0, 0.0)
-  tab.pointer_up()
-  expect rim_path(tab) == before
-}
-
-test "a second finger is ignored, and an interrupted touch puts the rim back" {
-  tab = open_tab("/")
-  before = rim_path(tab)
-  tab.finger_down(css(".room"), 400.0, 0.0)
-  tab.finger_down(css(".room"), 0.0, 0.0, finger: 2)
-  tab.finger_move(css(".room"), -100.0, 0.0, finger: 2)
-  tab.finger_up(finger: 2)
-  tab.finger_move(css(".room"), 300.0, 0.0)
-  expect is_at(tab, "Right handle", 300.0, 0.0) and aim(tab) == 82.0
-  tab.cancel_touch()
-  expect rim_path(tab) == before
 }
 
 test "touching a handle leaves the string, and moving it clears the string and the counts" {
@@ -141,4 +127,108 @@ test "an arrow key is followed exactly, so it's told when a short stadium can't 
   tab.press_in(piece("Right handle"), "down")
   expect news(tab) == ["The carpenter refuses", "The rim can't bend that sharply."]
   expect is_at(tab, "Right handle", 190.0, 0.0)
+}
+
+test "a whole drag is one step to undo and redo" {
+  tab = open_tab("/")
+  before = rim_path(tab)
+  expect tab.is_disabled("Undo") and tab.is_disabled("Redo")
+  hold(tab, 400.0, 0.0)
+  point(tab, 350.0, 0.0)
+  point(tab, 300.0, 0.0)
+  tab.pointer_up()
+  tab.click("Undo")
+  expect rim_path(tab) == before and tab.is_disabled("Undo")
+  tab.press("ctrl+shift+z")
+  expect is_at(tab, "Right handle", 300.0, 0.0)
+}
+
+test "undoing in the middle of a drag ends the drag" {
+  tab = open_tab("/")
+  tab.click("Round")
+  hold(tab, 290.0, 0.0)
+  point(tab, 350.0, 0.0)
+  tab.press("ctrl+z")
+  point(tab, 250.0, 0.0)
+  tab.pointer_up()
+  expect is_at(tab, "Right handle", 400.0, 0.0) and not tab.is_disabled("Redo")
+}
+
+test "Escape puts a drag back" {
+  tab = open_tab("/")
+  before = rim_path(tab)
+  hold(tab, 400.0, 0.0)
+  point(tab, 300.0, 0.0)
+  expect rim_path(tab) != before
+  tab.press("escape")
+  point(tab, 250.0, 0.0)
+  tab.pointer_up()
+  expect rim_path(tab) == before
+}
+
+test "a second finger is ignored, and an interrupted touch puts the rim back" {
+  tab = open_tab("/")
+  before = rim_path(tab)
+  tab.finger_down(css(".room"), 400.0, 0.0)
+  tab.finger_down(css(".room"), 0.0, 0.0, finger: 2)
+  tab.finger_move(css(".room"), -100.0, 0.0, finger: 2)
+  tab.finger_up(finger: 2)
+  tab.finger_move(css(".room"), 300.0, 0.0)
+  expect is_at(tab, "Right handle", 300.0, 0.0) and aim(tab) == 82.0
+  tab.cancel_touch()
+  expect rim_path(tab) == before
+}
+
+type Part = slider | piece | cloth
+type Ending = finger_lifts | touch_is_cancelled | button_is_let_go | window_is_left
+
+// An element, a point of it to take hold of, and three more to go on to.
+fn draw_route(tab: BrowserTab, part: Part, edit rng: Rng) -> (Text, List<(F64, F64)>) {
+  if part == :slider {
+    label = sliders[rng.below(sliders.size)]
+    shares = [0.1 + 0.3 * rng.float(), 0.6 + 0.3 * rng.float(), rng.float(), rng.float()]
+    return (label, shares.map(share => track_point(tab, label, share)))
+  }
+
+  at = position(tab, piece(some_pieces[rng.below(some_pieces.size)]))
+  (x, y) = if part == :piece { (at.x, at.y) } else { (40.0, -60.0) }
+  var route: List<(F64, F64)> = [(x, y)]
+  for _ in 0..3 {
+    route.push((x + 60.0 * rng.float() - 30.0, y + 60.0 * rng.float() - 30.0))
+  }
+
+  (css(".room"), route)
+}
+
+fn make_gesture(tab: BrowserTab, target: Str, route: [(F64, F64)], ending: Ending) {
+  if ending is :finger_lifts | :touch_is_cancelled {
+    tab.finger_down(target, route[0].0, route[0].1)
+    for (x, y) in route[1..] { tab.finger_move(target, x, y) }
+    if ending == :finger_lifts { tab.finger_up() } else { tab.cancel_touch() }
+    return
+  }
+
+  tab.point_at(target, route[0].0, route[0].1)
+  tab.pointer_down()
+  for i, (x, y) in route[1..] {
+    if i == 1 and ending == :window_is_left { leave_window(tab) }
+    tab.point_at(target, x, y)
+  }
+
+  tab.pointer_up()
+}
+
+test "a drag or a slide that's finished is one step, and one that's interrupted changes nothing" {
+  set_time_limit(3m)
+  var rng = random.new(each(0..2))
+  (tab, other) = (open_phone(390, 844), open_tab("/"))
+  for part in Part.all {
+    for ending in Ending.all {
+      (target, route) = draw_route(tab, part, edit rng)
+      before = table_shown(tab)
+      expect_one_step_at_most(tab, other, () => make_gesture(tab, target, route, ending))
+      is_interrupted = ending is :touch_is_cancelled | :window_is_left
+      expect (table_shown(tab) == before) == is_interrupted
+    }
+  }
 }

@@ -2,6 +2,12 @@
 import test_tabs { BrowserTab, becomes_true, css, open_blank_tab, open_tab }
 import ./rules/vector { Vector }
 
+pub const sliders: List<Text> = ["Guests", "Reach", "Bounces"]
+
+pub const some_pieces: List<Text> = [
+  "Top handle", "Right handle", "Lower left handle", "Saltcellar",
+]
+
 pub fn news(tab: BrowserTab) -> List<Text> { tab.texts(css(".news > *")) }
 
 // Each guest's count, which has to be the same in the list and beside the guest.
@@ -149,7 +155,7 @@ pub fn track_point(tab: BrowserTab, label: Str, share: F64) -> (F64, F64) {
 // All that the page shows of the open table's plan. Each slider has to agree with its number.
 pub fn table_shown(tab: BrowserTab) -> List<Text> {
   amounts = tab.texts(css(".amount"))
-  expect ["Guests", "Reach", "Bounces"].map(label => tab.value(label)) == amounts
+  expect sliders.map(label => tab.value(label)) == amounts
   salt = tab.attribute(piece("Saltcellar"), "transform") else ""
   amounts + tab.texts(css(".bearing")) + [salt, rim_path(tab)]
 }
@@ -166,4 +172,22 @@ pub fn lit_shape(tab: BrowserTab) -> List<Text> { tab.texts(css(".shapes [aria-p
 pub fn hold_key(tab: BrowserTab, key: Str, repeats: Int) {
   tab.key_down(key)
   for _ in 0..repeats { tab.key_repeat(key) }
+}
+
+// However a gesture ends, the table that it leaves is the one that's kept, and it's one step at
+// most. The other tab only ever sees what's kept.
+pub fn expect_one_step_at_most(tab: BrowserTab, other: BrowserTab, gesture: fn()) {
+  (before, saved) = (table_shown(tab), tab.stored(:local, "open-table"))
+  gesture()
+  after = table_shown(tab)
+  expect table_shown(other) == after
+  if after == before {
+    expect tab.stored(:local, "open-table") == saved
+    return
+  }
+
+  tab.click("Undo")
+  expect table_shown(tab) == before
+  tab.click("Redo")
+  expect table_shown(tab) == after
 }

@@ -1,6 +1,10 @@
 // Keys that are held down.
+import random
 import test_tabs { BrowserTab, open_tab }
-import ./helpers { aim, hold, hold_key, is_at, leave_window, lit_shape, piece, point, table_shown }
+import ./helpers {
+  aim, expect_one_step_at_most, hold, hold_key, is_at, leave_window, lit_shape, piece, point,
+  sliders, some_pieces, table_shown,
+}
 
 with test_tabs
 
@@ -137,4 +141,44 @@ test "a key that's pressed in the middle of a drag ends the drag, and the table 
   tab.pointer_up()
   expect table_shown(tab) == shown and table_shown(other) == shown
   expect_undo_to_give(tab, [82.0])
+}
+
+const held_keys: List<Text> = ["left", "right", "up", "down", "pageup", "pagedown", "enter"]
+
+type Meanwhile = nothing | shift_is_held | focus_moves | help_opens | window_is_left
+
+fn make_hold(tab: BrowserTab, key: Str, meanwhile: Meanwhile) {
+  hold_key(tab, key, 3)
+  match meanwhile {
+    :nothing => {}
+    :shift_is_held => {
+      hold_key(tab, "shift", 1)
+      tab.key_repeat(key)
+      tab.key_up("shift")
+      tab.key_repeat(key)
+    }
+    :focus_moves => {
+      tab.focus("Reach")
+      tab.key_repeat(key)
+    }
+    :help_opens => tab.press("?")
+    :window_is_left => leave_window(tab)
+  }
+
+  tab.key_up(key)
+  if meanwhile == :help_opens { tab.press("escape") }
+}
+
+test "one hold of a key is one step at most, wherever the focus is and whatever happens meanwhile" {
+  set_time_limit(5m)
+  var rng = random.new(each(0..2))
+  (tab, other) = (open_tab("/"), open_tab("/"))
+  targets = sliders + some_pieces.map(label => piece(label)) + ["Egg", "Turn right 1°"]
+  for target in targets {
+    for key in held_keys {
+      meanwhile = Meanwhile.all[rng.below(Meanwhile.all.size)]
+      tab.focus(target)
+      expect_one_step_at_most(tab, other, () => make_hold(tab, key, meanwhile))
+    }
+  }
 }

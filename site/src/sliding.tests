@@ -1,7 +1,9 @@
-// The sliders under a finger.
+// The sliders under a finger. The random drags in dragging.tests take hold of them too.
+import random
 import test_tabs { BrowserTab, css }
 import ./helpers {
-  counts, lit_shape, open_phone, pass_and_skip, roll_and_skip, string, table_shown, track_point,
+  counts, lit_shape, open_phone, pass_and_skip, roll_and_skip, sliders, string, table_shown,
+  track_point,
 }
 
 with test_tabs
@@ -83,4 +85,36 @@ test "a second finger, on the cloth or on another slider, doesn't take over from
   expect tab.value("Guests") == "10" and table_shown(tab)[1..] == before[1..]
   tab.cancel_touch()
   expect table_shown(tab) == before and tab.is_disabled("Undo")
+}
+
+const other_controls: List<Text> = [
+  "Egg", "Six dinners", "Turn right 1°", "Mirror my pulls", "Ask the butler",
+]
+
+// The finger may wobble before it sets off, and may go as far across as up.
+test "a swipe that scrolls changes nothing, wherever it begins and however crooked it is" {
+  set_time_limit(3m)
+  (width, height, seed) = each((390, 844, 1), (844, 390, 2))
+  var rng = random.new(seed)
+  tab = open_phone(width, height)
+  tab.click("Round")
+  tab.click("Undo")
+  pass_and_skip(tab)
+  roll_and_skip(tab)
+  before = (table_shown(tab), tab.screen(), tab.stored(:local, "open-table"))
+  for label in sliders + sliders + sliders + other_controls {
+    // This brings it into view, and leaves some of the page to scroll to.
+    tab.hover(label)
+    tab.scroll_by(label, 0.0, -10.0)
+    box = tab.bounding_box(label)
+    (x, y) = (box.width * (0.2 + 0.6 * rng.float()), box.height * (0.2 + 0.6 * rng.float()))
+    (wobble, slant) = [(0.0, 1.0), (0.0, 0.6), (8.0, 0.0), (-5.0, 0.3)][rng.below(4)]
+    inward = if box.x + x < F64(width) - 150.0 { 1.0 } else { -1.0 }
+    tab.finger_down(label, x, y)
+    tab.finger_move(label, x + wobble, y)
+    tab.finger_move(label, x + wobble + 64.0 * slant * inward, y - 64.0)
+    tab.finger_up()
+    expect tab.bounding_box(label).y < box.y
+    expect (table_shown(tab), tab.screen(), tab.stored(:local, "open-table")) == before
+  }
 }
