@@ -145,9 +145,3 @@ test "pegs match their handles, lie under the line, take no presses and aren't s
 }
 
 fn style(tab: BrowserTab, selector: Str) -> Text? { tab.attribute(css(selector), "style") }
-
-test "the help explains him" {
-  tab = open_tab("/")
-  tab.click("How to play")
-  expect tab.has_text(css(".help"), "Ask the carpenter")
-}

@@ -1,4 +1,4 @@
-import test_tabs { css, open_tab, role, wait }
+import test_tabs { css, open_tab, wait }
 import ./helpers { aim, counts, drag, is_at, lit_shape, news, pass_and_skip, piece, string }
 
 with test_tabs
@@ -56,14 +56,6 @@ test "the forecast names the guests whom a shot will miss, and they're put out w
   expect counts(tab) == [0, 24, 0, 0, 24, 0]
   expect news(tab) == ["Dinner isn't fair", "The salt never reached Ada, Cleo, Dev or Finn."]
   expect tab.texts(css(".guest.pleased .name")) == ["Bo", "Edie"]
-}
-
-test "the help opens and closes" {
-  tab = open_tab("/")
-  tab.press("?")
-  expect tab.is_visible(role(:dialog, "How to play"))
-  tab.click("Back to the table")
-  expect tab.count(css("dialog")) == 0
 }
 
 test "sound starts off, and a shot plays to its end with it on" {

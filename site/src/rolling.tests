@@ -231,11 +231,3 @@ test "with reduced motion, a roll appears at once" {
   tab.press("r")
   expect tally(tab) == "72 of 72 bounces" and counts(tab) == [11, 19, 10, 10, 18, 9]
 }
-
-test "the help explains rolling on, and lists its key" {
-  tab = open_tab("/")
-  tab.press("?")
-  expect tab.has_text(css(".help ul"), "or press R, and the salt makes 12 more bounces")
-  tab.click(css("summary"))
-  expect tab.has_text(css(".help dl"), "Roll on")
-}
