@@ -1,5 +1,5 @@
 import test_tabs { BrowserTab, css, open_tab, wait }
-import ./helpers { aim, counts, drag, news, pass_and_skip }
+import ./helpers { aim, counts, drag, news, open_supper, pass_and_skip }
 
 with test_tabs
 
@@ -58,4 +58,15 @@ test "the butler says so when no aim is fair" {
   drag(tab, (-40.0, 150.0), (0.0, 0.0))
   ask(tab)
   expect tab.is_visible("No whole degree is fair from here.") and tab.is_disabled("Next fair aim")
+}
+
+test "at Match night, his next fair aim is one step of Undo" {
+  tab = open_supper()
+  tab.click("Match night")
+  ask(tab)
+  expect tab.is_visible("12 of 360 whole degrees are fair.") and aim(tab) == 60.0
+  tab.click("Next fair aim")
+  expect aim(tab) == 103.0 and news(tab)[1] == "The butler nods. This line is fair."
+  tab.click("Undo")
+  expect aim(tab) == 60.0 and tab.is_disabled("Undo")
 }

@@ -1,5 +1,7 @@
 import test_tabs { css, open_tab, wait }
-import ./helpers { aim, counts, drag, is_at, lit_shape, news, pass_and_skip, piece, string }
+import ./helpers {
+  aim, counts, drag, is_at, lit_shape, news, opening_link, pass_and_skip, piece, string,
+}
 
 with test_tabs
 
@@ -70,4 +72,33 @@ test "sound starts off, and a shot plays to its end with it on" {
   tab.click("Pass the salt")
   wait(8s)
   expect tab.is_visible("12 of 12 bounces")
+}
+
+test "P passes the salt and skips, L copies a link and M turns on sound, and none is a step" {
+  tab = open_tab("/")
+  tab.press("p")
+  expect news(tab)[0] == "There it goes…"
+  tab.press("p")
+  expect counts(tab) == [7, 13, 6, 6, 12, 6]
+  tab.press("l")
+  expect tab.is_visible("A link to this table is on your clipboard.")
+  expect (tab.copied() else "").ends_with(opening_link)
+  tab.press("m")
+  expect tab.attribute("Sound", "aria-pressed") == "true" and tab.is_disabled("Undo")
+}
+
+test "End and Home take a slider to its ends, as a step each" {
+  tab = open_tab("/")
+  tab.focus("Guests")
+  for (key, guests) in [("end", 12), ("home", 2)] {
+    tab.press(key)
+    expect tab.value("Guests") == "{guests}" and counts(tab).size == guests
+  }
+
+  for guests in [12, 6] {
+    tab.click("Undo")
+    expect tab.value("Guests") == "{guests}" and counts(tab).size == guests
+  }
+
+  expect tab.is_disabled("Undo") and tab.is_visible("82.0°")
 }

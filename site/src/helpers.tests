@@ -8,7 +8,15 @@ pub const some_pieces: List<Text> = [
   "Top handle", "Right handle", "Lower left handle", "Saltcellar",
 ]
 
+// The table that the page opens with.
+pub const opening_link = "?table=v2_ellipse_820_6_90_48_-40_150_0_0_0_0_0_0_0_0_0_0_0_0_0_0_0_0_end"
+
 pub fn news(tab: BrowserTab) -> List<Text> { tab.texts(css(".news > *")) }
+
+// What each toast says, without the button that closes it.
+pub fn toasts(tab: BrowserTab) -> List<Text> {
+  tab.texts(css(".toast")).map(text => text.replace(" ×", ""))
+}
 
 // Each guest's count, which has to be the same in the list and beside the guest.
 pub fn counts(tab: BrowserTab) -> List<Int> {

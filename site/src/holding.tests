@@ -59,6 +59,15 @@ test "a hold on a handle or a slider is one step" {
   expect tab.value("Bounces") == "48" and tab.is_disabled("Undo")
 }
 
+test "a hold on the saltcellar is one step, and leaves the aim alone" {
+  tab = open_tab("/")
+  tab.focus(piece("Saltcellar"))
+  sweep(tab, "left", 9)
+  expect is_at(tab, "Saltcellar", -140.0, 150.0) and aim(tab) == 82.0
+  tab.click("Undo")
+  expect is_at(tab, "Saltcellar", -40.0, 150.0) and tab.is_disabled("Undo")
+}
+
 test "a hold is kept, as one step, if the window loses the focus or the page is reloaded" {
   tab = open_tab("/")
   hold_key(tab, "right", 9)

@@ -1,6 +1,9 @@
 import random
 import test_tabs { css, open_blank_tab, open_tab, wait }
-import ./helpers { aim, counts, is_at, link_to, news, pass_and_skip, piece, rim_path, string }
+import ./helpers {
+  aim, counts, is_at, link_to, lit_shape, news, opening_link, pass_and_skip, piece, rim_path,
+  string, toasts,
+}
 
 with test_tabs
 
@@ -166,4 +169,36 @@ test "a link that's undone and replaced at once doesn't come back" {
   tab.click("Turn right 1°")
   wait(3s)
   expect kept_aims() == [82.0, 83.0] and tab.address() == "/"
+}
+
+test "a link to the table that's already there says nothing and stores nothing" {
+  tab = open_tab("/{opening_link}")
+  wait(1s)
+  expect tab.address() == "/" and toasts(tab).is_empty()
+  expect tab.is_disabled("Undo") and tab.stored_keys(:local).is_empty()
+
+  tab.visit("/{opening_link.replace("ellipse", "egg")}")
+  wait(1s)
+  expect toasts(tab) == [opened] and tab.stored_keys(:local) == ["open-table"]
+}
+
+test "a link that's refused gives its reason and no other message, and changes nothing" {
+  (link, reason) = each(
+    (
+      "v2_round_820_6_90_48_-40_150_0_0_0_0_151_0_0_0_0_0_0_0_0_0_0_0_end",
+      "That would leave no room for the chairs.",
+    ),
+    (
+      "v2_peanut_820_6_90_48_-40_150_0_280_0_0_0_0_0_0_0_0_0_0_0_0_0_0_end",
+      "The rim would run into itself.",
+    ),
+    (
+      "v2_round_820_6_90_48_-40_150_0_0_0_0_-580_0_0_0_0_0_0_0_580_0_0_0_end",
+      "That would turn the table inside out.",
+    ),
+  )
+  tab = open_tab("/?table={link}")
+  wait(1s)
+  expect news(tab) == ["The carpenter refuses", reason] and toasts(tab).is_empty()
+  expect tab.address() == "/" and lit_shape(tab) == ["Ellipse"] and tab.is_disabled("Undo")
 }

@@ -1,6 +1,9 @@
 import test_tabs { BrowserTab, css, open_tab, wait }
-import ./helpers { counts, open_supper, pass_and_skip, piece, score, solve_supper }
+import ./helpers {
+  aim, counts, is_at, open_supper, pass_and_skip, piece, position, score, solve_supper,
+}
 import ./rules/dinners { Dinner }
+import ./rules/vector { Vector }
 
 with test_tabs
 
@@ -141,4 +144,74 @@ test "going on to the next dinner with the butler asked doesn't cost its star" {
   pass_and_skip(tab)
   tab.click("Next dinner")
   expect not tab.is_checked("Ask the butler") and tab.is_visible(warning)
+}
+
+fn expect_to_win(tab: BrowserTab, title: Str, visits: [Int]) {
+  pass_and_skip(tab)
+  expect counts(tab) == visits and tab.is_visible("{title}, made fair")
+}
+
+fn win_all_six() -> BrowserTab {
+  tab = open_supper()
+  solve_supper(tab)
+  expect_to_win(tab, "Supper for five", [2, 2, 1, 2, 2])
+
+  tab.click("Next dinner")
+  turn_to(tab, 20)
+  expect_to_win(tab, "The far corners", [3, 3, 3, 2])
+
+  tab.click("Next dinner")
+  for _ in 0..22 { tab.press_in(piece("Saltcellar"), "down") }
+  expect position(tab, piece("Saltcellar")) == Vector { y: 220.0 }
+  turn_to(tab, 90)
+  expect_to_win(tab, "The long table", [5, 5, 6, 5, 5, 5])
+
+  tab.click("Next dinner")
+  for _ in 0..4 { tab.press_in(piece("Bottom handle"), "up") }
+  expect_to_win(tab, "A glued cellar", [7, 8, 8, 7, 7])
+
+  tab.click("Next dinner")
+  turn_to(tab, 103)
+  expect_to_win(tab, "Match night", [4, 5, 5, 4, 5, 5, 4])
+
+  tab.click("Next dinner")
+  for _ in 0..2 { tab.press_in(piece("Upper right handle"), "down") }
+  expect_to_win(tab, "The banquet", [5, 4, 5, 5, 5, 5, 5, 5, 4, 4, 4, 4])
+  tab
+}
+
+fn turn_to(tab: BrowserTab, degrees: Int) {
+  while aim(tab) < F64(degrees) { tab.click("Turn right 1°") }
+  while aim(tab) > F64(degrees) { tab.click("Turn left 1°") }
+}
+
+const perfect_score: List<Text> = ["All six made fair. You're a perfect host.", "6 of 6 unaided"]
+
+test "all six dinners can be won unaided, one after another" {
+  set_time_limit(3m)
+  tab = win_all_six()
+  expect score(tab) == perfect_score and not tab.is_visible("Next dinner")
+}
+
+test "six wins are kept under thirteen keys, and are all there after a reload" {
+  set_time_limit(3m)
+  tab = win_all_six()
+  names = ["supper", "corners", "long", "egg", "stadium", "banquet"]
+  keys = ["fair-dinners"] + names.map(name => "dinner-{name}") + names.map(name => "star-{name}")
+  expect tab.stored_keys(:local).sorted() == keys.sorted()
+  for name in names { expect tab.stored(:local, "star-{name}") == `"starred"` }
+
+  tab.reload()
+  tab.click("Six dinners")
+  expect tab.texts(css(".story h2")) == ["Supper for five"] and aim(tab) == 8.0
+  expect score(tab) == perfect_score
+
+  tab.click("The banquet, made fair")
+  expect is_at(tab, "Upper right handle", 215.0, -205.0)
+  for y in [-215.0, -225.0] {
+    tab.click("Undo")
+    expect is_at(tab, "Upper right handle", 215.0, y)
+  }
+
+  expect tab.is_disabled("Undo")
 }
