@@ -5,7 +5,7 @@ import ./state/hand
 import ./state/host
 import ./state/progress
 import ./state/sharing
-import ./views/advice { Advice, ButlerSwitch, CarpenterAdvice, CarpenterSwitch, StarWarning }
+import ./views/advice { ButlerAdvice, ButlerSwitch, CarpenterAdvice, CarpenterSwitch, StarWarning }
 import ./views/announcer { Announcer }
 import ./views/controls { AimButtons, MirrorSwitch }
 import ./views/help { Help }
@@ -60,7 +60,7 @@ view Page() {
         <MirrorSwitch/>
         <div class="switches"><ButlerSwitch/><CarpenterSwitch/></div>
         <StarWarning/>
-        <Advice/>
+        <ButlerAdvice/>
         <CarpenterAdvice/>
       </section>
       <Tally/>

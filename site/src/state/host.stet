@@ -19,18 +19,20 @@ pub data Refused { curves: List<Curve>, why: Refusal }
 // This is none at the open table, where anything may be changed.
 pub var dinner: Dinner? = none
 
-pub var laid = lay(progress.open_table.plan)
+pub var laid = lay_or_use_first_table(progress.open_table_history.plan)
 pub var refused: Refused? = none
 
 pub live history = if @dinner is some(dinner) {
   progress.history_of(dinner)
 } else {
-  progress.open_table
+  progress.open_table_history
 }
 
 pub live kept = @history.plan
 pub live plan = @laid.plan
-pub live outcome = @laid.pass_salt(@plan.aim)
+
+// The table's own shot, which is never rolled on.
+pub live own_outcome = @laid.pass_salt(@plan.aim)
 
 pub live may_bend = @dinner?.may_bend else true
 pub live may_move_salt = @dinner?.may_move_salt else true
@@ -40,24 +42,24 @@ tested claim if @dinner is some(dinner) { dinner.allows(@plan) and dinner.allows
 tested claim @may_move_salt or @laid.salt == @plan.salt.vector()
 
 // Once nothing has hold of the table, it's the one that a reload would lay.
-tested claim hand.is_busy or @plan == @kept or @plan == lay(@kept).plan
+tested claim hand.is_busy or @plan == @kept or @plan == lay_or_use_first_table(@kept).plan
 
 tested claim if @dinner is some(dinner) and (butler.is_asked or carpenter.is_asked) {
   progress.standing_of(dinner) != :unhelped
 }
 
-fn build(wanted: Plan) -> Setting {
+fn lay_or_refuse(wanted: Plan) -> Setting {
   if @dinner is some(dinner) { dinner.lay(wanted) } else { Setting.of(wanted) }
 }
 
 // A saved plan could have been edited by hand into one that's refused.
-fn lay(wanted: Plan) -> Setting {
+fn lay_or_use_first_table(wanted: Plan) -> Setting {
   Setting.of(wanted) catch _ {
     Setting.of(first_plan) catch _ { panic("the first table is refused") }
   }
 }
 
-pub fn open_table() { go_to(none) }
+pub fn go_to_open_table() { go_to(none) }
 
 // There's one of each table, so every tab that's at it shows the same one.
 pub fn follow_other_tab(changed: Dinner?) {
@@ -82,7 +84,7 @@ fn begin(chosen: Dinner?) {
   }
 
   @dinner = chosen
-  @laid = lay(@kept)
+  @laid = lay_or_use_first_table(@kept)
   forget_refusal()
   playback.clear()
 }
@@ -92,7 +94,7 @@ pub fn try_out(wanted: Plan) {
   forget_refusal()
   if wanted == @plan or @dinner?.allows(wanted) == false { return }
 
-  @laid = build(wanted) catch why {
+  @laid = lay_or_refuse(wanted) catch why {
     @refused = Refused { curves: shape.curves_through(wanted.knots()), why }
     return
   }

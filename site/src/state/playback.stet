@@ -15,22 +15,22 @@ var distance: Distance = 0.0
 // This is none until the shot is rolled on. It's kept out of the plan, so that nothing saves it.
 var rolled_to: Total? = none
 
-pub live total: Total = @rolled_to else host.plan.bounces
-pub live can_roll_on = @stage == :finished and rolling.after_roll(@total) is not none
+pub live bounces_in_all: Total = @rolled_to else host.plan.bounces
+pub live can_roll_on = @stage == :finished and rolling.after_roll(@bounces_in_all) is not none
 
-// The shot that's shown. The table's own is `host.outcome`.
-pub live outcome = if @rolled_to is some(longer) {
+// The shot on the screen, which may have been rolled on. Only `host.own_outcome` can win a dinner.
+pub live shown_outcome = if @rolled_to is some(longer) {
   host.laid.pass_salt_for(host.plan.aim, longer)
 } else {
-  host.outcome
+  host.own_outcome
 }
 
 // The string that the salt has left so far, and where the salt is.
-pub live trail = if @stage == :aiming { [] } else { @outcome.shot.trail(@distance) }
+pub live trail = if @stage == :aiming { [] } else { @shown_outcome.shot.trail(@distance) }
 pub live salt = @trail.last() else host.laid.salt
 
-pub live bounces = if @stage == :finished {
-  @outcome.shot.legs.size
+pub live bounces_so_far = if @stage == :finished {
+  @shown_outcome.shot.legs.size
 } else {
   max(@trail.size - 2, 0)
 }
@@ -38,10 +38,10 @@ pub live bounces = if @stage == :finished {
 pub live counts = if @stage == :aiming {
   List.filled(host.plan.guests, Size(0))
 } else {
-  @outcome.counts_after(@distance)
+  @shown_outcome.counts_after(@distance)
 }
 
-tested claim if @stage == :finished { @counts == @outcome.counts() }
+tested claim if @stage == :finished { @counts == @shown_outcome.counts() }
 tested claim if @stage == :aiming { @rolled_to is none }
 
 pub fn start_or_skip() {
@@ -59,8 +59,8 @@ pub fn roll_on() {
   claim never uses Storage.set except [progress.note_fair, progress.note_help]
 
   if @stage != :finished { return }
-  longer = rolling.after_roll(@total) else return
-  stopped_at = @outcome.shot.length()
+  longer = rolling.after_roll(@bounces_in_all) else return
+  stopped_at = @shown_outcome.shot.length()
   @rolled_to = longer
   set_off(stopped_at)
 }
@@ -77,7 +77,7 @@ fn finish() {
 
   @distance = F64.infinity()
   @stage = :finished
-  if @outcome.verdict != :fair { return }
+  if @shown_outcome.verdict != :fair { return }
 
   chimes.toast(host.plan.guests)
 
@@ -97,7 +97,7 @@ task roll {
   run while @stage == :rolling
 
   var last_frame = await Window.next_frame()
-  while @distance < @outcome.shot.length() {
+  while @distance < @shown_outcome.shot.length() {
     now = await Window.next_frame()
     advance(now - last_frame)
     last_frame = now
@@ -109,9 +109,9 @@ task roll {
 fn advance(gap: F64) {
   claim never uses Storage.set except [progress.note_help]
 
-  before = @outcome.counts_after(@distance)
+  before = @shown_outcome.counts_after(@distance)
   @distance = pace.after_frame(@distance, gap)
-  for seat, count in @outcome.counts_after(@distance) {
+  for seat, count in @shown_outcome.counts_after(@distance) {
     if count > before[seat] { chimes.ring(seat) }
   }
 }

@@ -49,7 +49,7 @@ live egg_star = storage.slot("star-egg", Standing.unhelped, from_text: standing.
 live stadium_star = storage.slot("star-stadium", Standing.unhelped, from_text: standing.read)
 live banquet_star = storage.slot("star-banquet", Standing.unhelped, from_text: standing.read)
 
-pub live open_table = @saved_table.value else History(first_plan)
+pub live open_table_history = @saved_table.value else History(first_plan)
 pub live is_open_table_unsaved = @saved_table.has_failed
 pub live fair_dinners = @saved_dinners.value
 

@@ -86,7 +86,7 @@ fn in_turn(work: fn()) -> Bool {
 // Returns false if the table can be laid, but not kept.
 fn lay_and_keep(wanted: Plan) -> Bool {
   for _ in 0..most_tries {
-    if host.dinner is not none { host.open_table() }
+    if host.dinner is not none { host.go_to_open_table() }
     progress.catch_up()
     own = host.kept
     host.change(wanted)
@@ -95,9 +95,12 @@ fn lay_and_keep(wanted: Plan) -> Bool {
     if progress.is_open_table_unsaved { return false }
 
     // After an Undo, a change may rightly replace this step, so the wait ends there.
-    await race(() => await sleep(time_to_spread), () => await until progress.open_table.can_redo())
+    await race(
+      () => await sleep(time_to_spread),
+      () => await until progress.open_table_history.can_redo(),
+    )
     progress.catch_up()
-    if progress.open_table.has(wanted) {
+    if progress.open_table_history.has(wanted) {
       toasts.show("This is the table from your link. Undo brings back your own.")
       return true
     }

@@ -28,10 +28,10 @@ pub view StarWarning() {
   }
 }
 
-pub view Advice() {
+pub view ButlerAdvice() {
   if butler.is_asked {
     <div class="advice">
-      <p>{advice(butler.fair_aims)}</p>
+      <p>{butler_report(butler.fair_aims)}</p>
       <button
         class="small"
         disabled={not host.may_aim or (butler.fair_aims?.is_empty() else true)}
@@ -43,7 +43,7 @@ pub view Advice() {
   }
 }
 
-fn advice(fair_aims: List<Aim>?) -> Text {
+fn butler_report(fair_aims: List<Aim>?) -> Text {
   aims = fair_aims else return "He's trying every whole degree…"
   match aims.size {
     0 => "No whole degree is fair from here."
@@ -68,7 +68,7 @@ pub view CarpenterSwitch() {
 pub view CarpenterAdvice() {
   if carpenter.answer is some(answer) {
     <div class="advice carpenter">
-      <p aria-live="polite">{report(answer)}</p>
+      <p aria-live="polite">{carpenter_report(answer)}</p>
       <button
         class="small"
         disabled={carpenter.pegs.is_empty()}
@@ -80,7 +80,7 @@ pub view CarpenterAdvice() {
   }
 }
 
-fn report(answer: Answer) -> Text {
+fn carpenter_report(answer: Answer) -> Text {
   match answer {
     :searching => "He's trying every bend…"
     :already_fair => "This table is fair as it is."

@@ -24,7 +24,7 @@ pub view Announcer() {
     </div>
     // This goes by the table's own shot, since rolling on neither wins a dinner nor loses one.
     if playback.stage == :finished
-        and host.outcome.verdict == :fair
+        and host.own_outcome.verdict == :fair
         and host.dinner?.next() is some(next) {
       <button class="next" on.click={host.open_dinner(next)}>
         "Next dinner" <Icon name={icons.arrow_right}/>
@@ -47,19 +47,19 @@ pub view Announcer() {
 view Forecast() {
   <News
     headline={if host.may_aim { "Take aim" } else { "Bend the rim" }}
-    detail={words.forecast(host.outcome.verdict, host.plan.guests, butler.is_asked)}
+    detail={words.forecast(host.own_outcome.verdict, host.plan.guests, butler.is_asked)}
   />
 }
 
 view Result() {
-  live is_fair = playback.outcome.verdict == :fair
+  live is_fair = playback.shown_outcome.verdict == :fair
 
   <News
     headline={if @is_fair { "Dinner is fair!" } else { "Dinner isn't fair" }}
-    detail={words.explain(playback.outcome.verdict, playback.counts)}
+    detail={words.explain(playback.shown_outcome.verdict, playback.counts)}
     tone={if @is_fair { :good } else { :bad }}
   />
-  if @is_fair and host.dinner is not none and host.outcome.verdict != :fair {
+  if @is_fair and host.dinner is not none and host.own_outcome.verdict != :fair {
     <p>"But a win has to be fair at {host.plan.bounces} bounces."</p>
   }
 }

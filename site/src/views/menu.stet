@@ -37,7 +37,7 @@ pub view Menu() {
 
 fn choose(mode: Mode) {
   match mode {
-    :open_table => host.open_table()
+    :open_table => host.go_to_open_table()
     :six_dinners => host.open_dinner(
       Dinner.all.first_where(each => not progress.fair_dinners.has(each)) else :supper
     )

@@ -59,7 +59,7 @@ pub view Room() {
       <polyline
         class="chalk"
         class.bold={not carpenter.pegs.is_empty()}
-        points={drawing.pairs(host.outcome.shot.trail(F64.infinity()))}
+        points={drawing.pairs(host.own_outcome.shot.trail(F64.infinity()))}
       />
     }
     if host.may_bend { <Handles/> }
@@ -83,7 +83,7 @@ fn point_of(event: PointerEvent) -> Vector {
 
 fn mood_of(seat: Int) -> Mood {
   if playback.stage != :finished { return :waiting }
-  if playback.outcome.verdict == :fair { return :delighted }
+  if playback.shown_outcome.verdict == :fair { return :delighted }
   if fairness.is_slighted(playback.counts, seat) { :put_out } else { :pleased }
 }
 
@@ -123,7 +123,7 @@ view String() {
   <g class="string">
     for leg, to in playback.trail[min(1, playback.trail.size)..] key leg {
       from = playback.trail[leg]
-      hue = drawing.string_hue(leg, playback.total)
+      hue = drawing.string_hue(leg, playback.bounces_in_all)
       <line x1={from.x} y1={from.y} x2={to.x} y2={to.y} stroke="hsl({hue} 95% 74%)"/>
       <circle cx={from.x} cy={from.y} r="3"/>
     }

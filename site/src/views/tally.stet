@@ -11,7 +11,7 @@ pub view Tally() {
   <section class="tally" aria-label="Visits">
     <header>
       <h2>"Visits"</h2>
-      <p class="bounces">"{playback.bounces} of {playback.total} bounces"</p>
+      <p class="bounces">"{playback.bounces_so_far} of {playback.bounces_in_all} bounces"</p>
     </header>
     <ul>
       for seat, count in playback.counts key seat {
@@ -26,7 +26,7 @@ pub view Tally() {
     </ul>
     <small>
       if playback.stage == :finished {
-        {words.pattern(host.laid.twin_parts_at(playback.outcome.shot))}
+        {words.pattern(host.laid.twin_parts_at(playback.shown_outcome.shot))}
       } else {
         "It's fair when everyone has a visit, and the counts differ by at most one."
       }
