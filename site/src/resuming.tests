@@ -261,3 +261,20 @@ test "every table keeps its own work, whatever is done at any of them in either 
     }
   }
 }
+
+test "each dinner writes, reads and follows its own two keys, and no others" {
+  place = each(0..6)
+  name = ["supper", "corners", "long", "egg", "stadium", "banquet"][place]
+  tab = open_tab("/")
+  go_to(tab, place)
+  make_change(tab, place)
+  tab.click("Ask the butler")
+  expect tab.stored_keys(:local).sorted() == ["dinner-{name}", "star-{name}"]
+  expect tab.stored(:local, "star-{name}") == `"helped"`
+  expect_to_show(tab, place, Row { changes: [0, 1], at: 1 })
+
+  tab.store(:local, "dinner-{name}", none)
+  tab.store(:local, "star-{name}", `"starred"`)
+  expect_to_show(tab, place, Row {})
+  expect tab.count(css(".star")) == 1 and tab.count(css("[aria-pressed=true] .star")) == 1
+}
