@@ -1,5 +1,6 @@
 // The butler tries every whole degree of aim, and notes which ones would make dinner fair.
 import ../rules/plan { Aim, Plan }
+import ./hand
 import ./host
 import ./progress
 
@@ -32,7 +33,7 @@ pub fn set_asked(is_on: Bool) {
 pub fn turn_to_fair_aim() {
   aims = @fair_aims else return
   aim = aims.first_where(each => each > host.plan.aim) else aims.first() else return
-  host.change(Plan { ..host.plan, aim })
+  hand.change(Plan { ..host.plan, aim })
 }
 
 task try_every_aim {

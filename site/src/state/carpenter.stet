@@ -20,7 +20,7 @@ var survey: Survey? = none
 // Until a handle is let go, he goes by the table that it was picked up from.
 live question = Question {
   dinner: host.dinner,
-  plan: if hand.held is some(:handle(_)) {
+  plan: if hand.dragged is some(:handle(_)) {
     Plan { ..host.plan, pulls: host.kept.pulls }
   } else {
     host.plan
@@ -39,7 +39,7 @@ pub live answer: Answer? = if not @is_asked {
 
 pub live pegs: List<Peg> = if @answer is some(:pegs(found)) { found } else { [] }
 
-pub live shown_pegs = if hand.held is some(:handle(held)) {
+pub live shown_pegs = if hand.dragged is some(:handle(held)) {
   @pegs.filter(peg => peg.handle == held)
 } else {
   @pegs
@@ -54,7 +54,7 @@ pub fn set_asked(is_on: Bool) {
 
 pub fn make_smallest_bend() {
   peg = bends.smallest(@pegs) else return
-  host.change(peg.plan)
+  hand.change(peg.plan)
 }
 
 task take_question {

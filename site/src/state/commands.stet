@@ -30,9 +30,9 @@ pub live all = Command.all.map(id => shortcuts.Command { id, label: id.label, ke
 pub fn is_available(command: Command) -> Bool {
   match command {
     :roll_on => playback.can_roll_on
-    :undo => host.history.can_undo() or (hand.is_key_down and host.plan != host.kept)
+    :undo => hand.can_undo
     :redo => host.history.can_redo()
-    :cancel => hand.held is not none
+    :cancel => hand.dragged is not none
     :save => playback.stage == :finished
     else => true
   }
@@ -52,9 +52,9 @@ pub fn run(command: Command) {
     :right => hand.turn(10)
     :small_left => hand.turn(-1)
     :small_right => hand.turn(1)
-    :cancel => hand.cancel()
-    :undo => host.undo_change()
-    :redo => host.redo_change()
+    :cancel => hand.put_back()
+    :undo => hand.undo()
+    :redo => hand.redo()
     :share => sharing.copy_link()
     :save => sharing.save_drawing()
     :sound => chimes.toggle()

@@ -1,7 +1,20 @@
-// The host's hand on the table: a drag, a slide or a held key. Each tries tables for as long as it
-// lasts, and the last of them is kept as one step.
+// The host's hand. Every change that's made in this tab comes through here, and this file alone
+// decides when it becomes a step of Undo.
+//
+// A gesture tries tables for as long as it lasts. The last of them is kept as one step, once no
+// pointer has hold of the table and no key is down.
+//
+//   Gesture      Begins in     Is kept by             Is put back by
+//   a drag       begin_drag    release                interrupt, leaving or Escape
+//   a slide      begin_slide   release                interrupt or leaving
+//   a held key   hold_key      release_key, leaving   nothing, though Undo takes it back
+//
+// Leaving is when the window loses the focus or the page goes. Anything else that changes the
+// table, such as a click, Undo or a link, first calls cut_in.
 import ../rules/bends
+import ../rules/dinners { Dinner }
 import ../rules/grip { Grip }
+import ../rules/history { Step }
 import ../rules/plan { Plan }
 import ../rules/setting { Setting }
 import ../rules/vector { Vector }
@@ -9,9 +22,10 @@ import ./carpenter
 import ./host
 
 data Drag { grip: Grip, from: Vector, before: Setting }
+type Gesture = drag(Drag) | slide
 
-// A pointer that has hold of the table. It has no drag if it's on a slider.
-data Grasp { pointer: Int, drag: Drag? = none }
+// The one pointer that has hold of the table.
+data Grasp { pointer: Int, gesture: Gesture }
 
 var grasp: Grasp? = none
 
@@ -20,11 +34,49 @@ var keys = Set<Text>()
 
 pub var is_mirrored = false
 
-pub live held = @grasp?.drag?.grip
+pub live dragged: Grip? = if @grasp?.gesture is some(:drag(drag)) { drag.grip } else { none }
 pub live is_key_down = not @keys.is_empty()
 pub live is_busy = @grasp is not none or @is_key_down
 
+// What a held key has done isn't a step yet, but Undo would cut in and make it one.
+pub live can_undo = host.history.can_undo() or (@is_key_down and host.plan != host.kept)
+
 pub fn set_mirrored(is_on: Bool) { @is_mirrored = is_on }
+
+// Drags and slides
+
+fn take_hold(pointer: Int, gesture: Gesture) {
+  // A second finger doesn't take over from the first.
+  if @grasp is not none and not is_held_by(pointer) { return }
+
+  // This is the table that the gesture can be put back to.
+  host.keep()
+  @grasp = Grasp { pointer, gesture }
+}
+
+pub fn is_held_by(pointer: Int) -> Bool { @grasp?.pointer == pointer }
+
+pub fn release(pointer: Int) {
+  if not is_held_by(pointer) { return }
+  @grasp = none
+  keep_unless_busy()
+}
+
+pub fn interrupt(pointer: Int) {
+  if is_held_by(pointer) { put_back() }
+}
+
+pub fn put_back() {
+  if @grasp is none { return }
+  @grasp = none
+  host.try_out(host.kept)
+}
+
+pub fn begin_drag(pointer: Int, point: Vector, slack: F64) {
+  grip = Grip.at(host.laid, point, slack, each => is_loose(each)) else return
+  take_hold(pointer, :drag(Drag { grip, from: point, before: host.laid }))
+  drag_to(pointer, point)
+}
 
 fn is_loose(grip: Grip) -> Bool {
   match grip {
@@ -34,27 +86,9 @@ fn is_loose(grip: Grip) -> Bool {
   }
 }
 
-pub fn is_held_by(pointer: Int) -> Bool { @grasp?.pointer == pointer }
-
-pub fn press(pointer: Int, point: Vector, slack: F64) {
-  grip = Grip.at(host.laid, point, slack, each => is_loose(each)) else return
-  take_hold(Grasp { pointer, drag: Drag { grip, from: point, before: host.laid } })
-  move(pointer, point)
-}
-
-pub fn press_slider(pointer: Int) { take_hold(Grasp { pointer }) }
-
-fn take_hold(wanted: Grasp) {
-  // A second finger doesn't take over from the first.
-  if @grasp is not none and not is_held_by(wanted.pointer) { return }
-
-  host.keep()
-  @grasp = wanted
-}
-
-pub fn move(pointer: Int, point: Vector) {
+pub fn drag_to(pointer: Int, point: Vector) {
   if not is_held_by(pointer) { return }
-  current = @grasp?.drag else return
+  some(:drag(current)) = @grasp?.gesture else return
 
   // If another tab has changed the table meanwhile, going on with the drag would undo that.
   if current.before.plan != host.kept {
@@ -71,14 +105,13 @@ pub fn move(pointer: Int, point: Vector) {
   }
 }
 
-pub fn release(pointer: Int) {
-  if not is_held_by(pointer) { return }
-  @grasp = none
-  settle()
-}
+pub fn begin_slide(pointer: Int) { take_hold(pointer, :slide) }
 
+// Held keys
+
+// A repeat ends a drag or a slide, as a first press does, but doesn't begin another step.
 pub fn hold_key(event: KeyEvent) {
-  if event.repeat { @grasp = none } else { make_way() }
+  if event.repeat { @grasp = none } else { cut_in() }
   _ = @keys.add(event.code)
 }
 
@@ -87,47 +120,76 @@ pub fn release_key(event: KeyEvent) {
 
   // A Mac doesn't report a key that's let go while Command is down.
   if event.key == "Meta" { @keys.clear() } else { _ = @keys.swap_remove(event.code) }
-  settle()
-}
-
-// Something else is about to change the table. That ends a drag or a slide, and what a held key has
-// done so far is a step of its own.
-pub fn make_way() {
-  @grasp = none
-  if @is_key_down { host.keep() }
-}
-
-pub fn settle() {
-  if not @is_busy { host.keep() }
-}
-
-// A screen reader can move a slider with nothing held, and that's a step at once.
-pub fn steer(wanted: Plan) {
-  if @is_busy { host.try_out(wanted) } else { host.change(wanted) }
-}
-
-// An interrupted drag or slide puts everything back.
-pub fn cancel() {
-  if @grasp is none { return }
-  @grasp = none
-  host.try_out(host.kept)
-}
-
-pub fn interrupt(pointer: Int) {
-  if is_held_by(pointer) { cancel() }
+  keep_unless_busy()
 }
 
 pub fn nudge(grip: Grip, by: Vector) { steer(grip.moved(host.laid, Vector {}, by, @is_mirrored)) }
 pub fn turn(tenths: Int) { steer(host.plan.turned(tenths)) }
 
+// Any gesture
+
+// This is how a slide or a key tries a table. A screen reader can move a slider with nothing held,
+// and that's a step at once.
+pub fn steer(wanted: Plan) {
+  host.try_out(wanted)
+  keep_unless_busy()
+}
+
+fn keep_unless_busy() {
+  if not @is_busy { host.keep() }
+}
+
 // A button or a key that's let go in another window may never be reported.
 task let_go_on_leaving {
   loop {
     await Window.wait_for(["blur", "pagehide"])
-    cancel()
+    put_back()
     if @is_key_down {
       @keys.clear()
       host.keep()
     }
   }
+}
+
+// Everything else
+
+// What a held key has done so far is a step of its own. A drag or a slide ends with no step, so
+// what it has tried is built on or replaced by whatever comes next.
+fn cut_in() {
+  @grasp = none
+  if @is_key_down { host.keep() }
+}
+
+// If a key is being held, the rest of that hold joins this step, so that it doesn't make two.
+pub fn change(wanted: Plan) {
+  cut_in()
+  host.try_out(wanted)
+  keep_unless_busy()
+}
+
+// This doesn't wait for a held key, so its caller can look for the step at once.
+pub fn change_and_keep(wanted: Plan) {
+  cut_in()
+  host.try_out(wanted)
+  host.keep()
+}
+
+pub fn undo() { retrace(:undo) }
+pub fn redo() { retrace(:redo) }
+
+fn retrace(step: Step) {
+  cut_in()
+  host.retrace(step)
+}
+
+pub fn go_to_open_table() { go_to(none) }
+
+// Choosing the current dinner starts it over, which can be undone.
+pub fn choose_dinner(chosen: Dinner) {
+  if host.dinner == chosen { change(dinners.opening(chosen)) } else { go_to(chosen) }
+}
+
+fn go_to(chosen: Dinner?) {
+  cut_in()
+  host.go_to(chosen)
 }

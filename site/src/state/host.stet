@@ -1,5 +1,5 @@
 // The table as the host has it now. A change is first tried, as often as a drag likes, and then
-// kept.
+// kept. hand.stet decides when, so the rest of the page changes the table through that.
 import ../rules/curve { Curve }
 import ../rules/dinners { Dinner }
 import ../rules/history { Step }
@@ -59,24 +59,12 @@ fn lay_or_use_first_table(wanted: Plan) -> Setting {
   }
 }
 
-pub fn go_to_open_table() { go_to(none) }
-
 // There's one of each table, so every tab that's at it shows the same one.
 pub fn follow_other_tab(changed: Dinner?) {
-  if @dinner == changed { begin(changed) }
+  if @dinner == changed { go_to(changed) }
 }
 
-// Choosing the current dinner starts it over, which can be undone.
-pub fn open_dinner(chosen: Dinner) {
-  if @dinner == chosen { change(dinners.opening(chosen)) } else { go_to(chosen) }
-}
-
-fn go_to(chosen: Dinner?) {
-  hand.make_way()
-  begin(chosen)
-}
-
-fn begin(chosen: Dinner?) {
+pub fn go_to(chosen: Dinner?) {
   // Help that came along from another table would cost this one its star.
   if chosen != @dinner {
     butler.set_asked(false)
@@ -107,18 +95,7 @@ pub fn keep() {
   if @plan != @kept { take_step(:keep(@plan)) }
 }
 
-// If a key is being held, the rest of that hold joins this step, so that it doesn't make two.
-pub fn change(wanted: Plan) {
-  hand.make_way()
-  try_out(wanted)
-  hand.settle()
-}
-
-pub fn undo_change() { retrace(:undo) }
-pub fn redo_change() { retrace(:redo) }
-
-fn retrace(step: Step) {
-  hand.make_way()
+pub fn retrace(step: Step) {
   forget_refusal()
   take_step(step)
 }

@@ -5,6 +5,7 @@ import widgets/toasts
 import ../rules/link
 import ../rules/plan { Plan }
 import ../views/keepsake
+import ./hand
 import ./host
 import ./playback
 import ./progress
@@ -86,11 +87,10 @@ fn in_turn(work: fn()) -> Bool {
 // Returns false if the table can be laid, but not kept.
 fn lay_and_keep(wanted: Plan) -> Bool {
   for _ in 0..most_tries {
-    if host.dinner is not none { host.go_to_open_table() }
+    if host.dinner is not none { hand.go_to_open_table() }
     progress.catch_up()
     own = host.kept
-    host.change(wanted)
-    host.keep()
+    hand.change_and_keep(wanted)
     if host.plan != wanted or wanted == own { return true }
     if progress.is_open_table_unsaved { return false }
 

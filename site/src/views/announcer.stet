@@ -1,6 +1,7 @@
 // The bar under the table, which says how things stand and has the main button.
 import icons { Icon }
 import ../state/butler
+import ../state/hand
 import ../state/host
 import ../state/playback
 import ./words
@@ -26,7 +27,7 @@ pub view Announcer() {
     if playback.stage == :finished
         and host.own_outcome.verdict == :fair
         and host.dinner?.next() is some(next) {
-      <button class="next" on.click={host.open_dinner(next)}>
+      <button class="next" on.click={hand.choose_dinner(next)}>
         "Next dinner" <Icon name={icons.arrow_right}/>
       </button>
     }

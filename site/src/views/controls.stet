@@ -13,7 +13,7 @@ pub view ShapePicker() {
       <button
         class="plain"
         aria-pressed={fresh == host.plan}
-        on.click={host.change(host.plan.reshaped(choice))}
+        on.click={hand.change(host.plan.reshaped(choice))}
       >
         <Thumbnail plan={fresh}/>
         {choice.label}
@@ -97,7 +97,7 @@ view Slider(label: Str, low: Int, high: Int, amount: Int, on.slide: Int) {
   fn take_hold(id: Int) {
     if @pointer != id { return }
     landed = @landing.take() else return
-    hand.press_slider(id)
+    hand.begin_slide(id)
     if landed.amount is some(wanted) { ask_for(wanted) }
   }
 
@@ -165,7 +165,7 @@ view Turn(tenths: Int, label: Str, children: view()) {
     aria-label={label}
     data-tip={label}
     disabled={not host.may_aim}
-    on.click={host.change(host.plan.turned(tenths))}
+    on.click={hand.change(host.plan.turned(tenths))}
   >
     children()
   </button>

@@ -2,6 +2,7 @@
 import icons { Icon }
 import widgets/tabs
 import ../rules/dinners { Dinner }
+import ../state/hand
 import ../state/host
 import ../state/progress
 import ./controls { PartySliders, ShapePicker, Thumbnail }
@@ -37,8 +38,8 @@ pub view Menu() {
 
 fn choose(mode: Mode) {
   match mode {
-    :open_table => host.go_to_open_table()
-    :six_dinners => host.open_dinner(
+    :open_table => hand.go_to_open_table()
+    :six_dinners => hand.choose_dinner(
       Dinner.all.first_where(each => not progress.fair_dinners.has(each)) else :supper
     )
   }
@@ -54,7 +55,7 @@ view Dinners(current: Dinner) {
         aria-label="{dinner.title}{if is_won { ", made fair" } else { "" }}"
         aria-description={if has_star { "It has a star, for being won unaided." } else { none }}
         aria-pressed={dinner == current}
-        on.click={host.open_dinner(dinner)}
+        on.click={hand.choose_dinner(dinner)}
       >
         <Thumbnail plan={dinners.opening(dinner)}/>
         <span class="mark" class.won={is_won}>

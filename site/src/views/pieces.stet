@@ -66,7 +66,7 @@ view Arrow() {
 view Piece(grip: Grip, at: Vector, label: Str, children: view()) {
   <g
     class="piece"
-    class.held={hand.held == grip}
+    class.held={hand.dragged == grip}
     transform={drawing.move_to(at)}
     tabindex="0"
     role="application"

@@ -35,7 +35,7 @@ pub view Room() {
     role="group"
     aria-label="The table"
     on.pointerdown={press(event)}
-    on.pointermove={hand.move(event.id, point_of(event))}
+    on.pointermove={hand.drag_to(event.id, point_of(event))}
   >
     <Table/>
     // The pegs are always under the line. They're only over the guests while every count is 0.
@@ -73,7 +73,7 @@ fn press(event: PointerEvent) {
 
   // A fingertip is the same size on the glass however small the picture is.
   slack = if event.touch { max(26.0, 22.0 * drawing.width / event.width) } else { 26.0 }
-  hand.press(event.id, point_of(event), slack)
+  hand.begin_drag(event.id, point_of(event), slack)
 }
 
 fn point_of(event: PointerEvent) -> Vector {
