@@ -35,7 +35,7 @@ var keys = Set<Text>()
 pub var is_mirrored = false
 
 pub live dragged: Grip? = if @grasp?.gesture is some(:drag(drag)) { drag.grip } else { none }
-pub live is_key_down = not @keys.is_empty()
+live is_key_down = not @keys.is_empty()
 pub live is_busy = @grasp is not none or @is_key_down
 
 // What a held key has done isn't a step yet, but Undo would cut in and make it one.
@@ -43,7 +43,7 @@ pub live can_undo = host.history.can_undo() or (@is_key_down and host.plan != ho
 
 pub fn set_mirrored(is_on: Bool) { @is_mirrored = is_on }
 
-// Drags and slides
+// A pointer, in a drag or a slide
 
 fn take_hold(pointer: Int, gesture: Gesture) {
   // A second finger doesn't take over from the first.
@@ -54,7 +54,7 @@ fn take_hold(pointer: Int, gesture: Gesture) {
   @grasp = Grasp { pointer, gesture }
 }
 
-pub fn is_held_by(pointer: Int) -> Bool { @grasp?.pointer == pointer }
+fn is_held_by(pointer: Int) -> Bool { @grasp?.pointer == pointer }
 
 pub fn release(pointer: Int) {
   if not is_held_by(pointer) { return }
@@ -71,6 +71,8 @@ pub fn put_back() {
   @grasp = none
   host.try_out(host.kept)
 }
+
+// Drags
 
 pub fn begin_drag(pointer: Int, point: Vector, slack: F64) {
   grip = Grip.at(host.laid, point, slack, each => is_loose(each)) else return
@@ -105,7 +107,66 @@ pub fn drag_to(pointer: Int, point: Vector) {
   }
 }
 
-pub fn begin_slide(pointer: Int) { take_hold(pointer, :slide) }
+// Slides
+
+// In pixels. A browser has chosen whether to scroll by the time that a finger has gone this far.
+const least_slide = 16.0
+
+// A finger on a slider that may yet turn out to be scrolling, and the amount that it's on.
+data Landing { pointer: Int, x: F64, y: F64, amount: Int? = none }
+
+// What's on a slider. The browser moves a slider for any pointer, and doesn't say for which. Once
+// it's decided whether a pointer is sliding, only the grasp says whether it has hold of the table.
+type Contact = nothing | undecided(Landing) | decided(pointer: Int)
+
+// Stands between one slider and the table. The browser moves a slider as soon as it's touched. That
+// only reaches the table once the finger has slid along the track or been lifted, so a swipe that
+// scrolls changes nothing.
+pub helper slider(on.slide: Int) {
+  var contact = Contact.nothing
+
+  pub fn press(event: PointerEvent) {
+    if event.button != 0 { return }
+    @contact = :undecided(Landing { pointer: event.id, x: event.client_x, y: event.client_y })
+    if not event.touch and not event.pen { begin_slide(event.id) }
+  }
+
+  pub fn move(event: PointerEvent) {
+    :undecided(from) = @contact else return
+    (across, down) = ((event.client_x - from.x).abs(), (event.client_y - from.y).abs())
+    if across >= least_slide and across > down { begin_slide(event.id) }
+  }
+
+  // A tap is a whole slide, which `release` hears of next, and keeps.
+  pub fn lift(pointer: Int) {
+    begin_slide(pointer)
+    forget_pointer()
+  }
+
+  fn begin_slide(pointer: Int) {
+    :undecided(landing) = @contact else return
+    if landing.pointer != pointer { return }
+    @contact = :decided(pointer)
+    take_hold(pointer, :slide)
+    if landing.amount is some(wanted) { ask_for(wanted) }
+  }
+
+  pub fn ask_for(wanted: Int) {
+    match @contact {
+      :undecided(landing) => @contact = :undecided(Landing { ..landing, amount: wanted })
+      :decided(pointer) => if is_held_by(pointer) or @is_key_down { on.slide(wanted) }
+      :nothing => on.slide(wanted)
+    }
+  }
+
+  // The browser has taken the pointer, as it does to scroll. It can go on moving the slider until
+  // the touch ends, so the pointer isn't forgotten yet.
+  pub fn lose_to_browser() {
+    if @contact is :undecided(landing) { @contact = :decided(landing.pointer) }
+  }
+
+  pub fn forget_pointer() { @contact = :nothing }
+}
 
 // Held keys
 
@@ -113,6 +174,14 @@ pub fn begin_slide(pointer: Int) { take_hold(pointer, :slide) }
 pub fn hold_key(event: KeyEvent) {
   if event.repeat { @grasp = none } else { cut_in() }
   _ = @keys.add(event.code)
+}
+
+const slider_keys: List<Text> = [
+  "ArrowLeft", "ArrowRight", "ArrowUp", "ArrowDown", "PageUp", "PageDown", "Home", "End",
+]
+
+pub fn hold_slider_key(event: KeyEvent) {
+  if slider_keys.has(event.key) { hold_key(event) }
 }
 
 pub fn release_key(event: KeyEvent) {

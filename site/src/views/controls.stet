@@ -65,59 +65,11 @@ pub view PartySliders() {
   />
 }
 
-const slider_keys: List<Text> = [
-  "ArrowLeft", "ArrowRight", "ArrowUp", "ArrowDown", "PageUp", "PageDown", "Home", "End",
-]
-
-// In pixels. A browser has chosen whether to scroll by the time that a finger has gone this far.
-const least_slide = 16.0
-
-// A finger on a slider that may yet turn out to be scrolling, and the amount that it's on.
-data Landing { x: F64, y: F64, amount: Int? = none }
-
-// The browser moves a slider as soon as it's touched. That only reaches the table once the finger
-// has slid along the track or been lifted, so a swipe that scrolls changes nothing.
 view Slider(label: Str, low: Int, high: Int, amount: Int, on.slide: Int) {
-  var pointer: Int? = none
-  var landing: Landing? = none
-
-  fn press(event: PointerEvent) {
-    if event.button != 0 { return }
-    @pointer = event.id
-    @landing = Landing { x: event.client_x, y: event.client_y }
-    if not event.touch and not event.pen { take_hold(event.id) }
-  }
-
-  fn move(event: PointerEvent) {
-    from = @landing else return
-    (across, down) = ((event.client_x - from.x).abs(), (event.client_y - from.y).abs())
-    if across >= least_slide and across > down { take_hold(event.id) }
-  }
-
-  fn take_hold(id: Int) {
-    if @pointer != id { return }
-    landed = @landing.take() else return
-    hand.begin_slide(id)
-    if landed.amount is some(wanted) { ask_for(wanted) }
-  }
-
-  // The browser goes on sliding for a pointer that has lost its hold on the table, or never had
-  // one.
-  fn ask_for(wanted: Int) {
-    if edit @landing is some(landed) {
-      landed.amount = wanted
-    } else if hand.is_key_down or (@pointer.map(id => hand.is_held_by(id)) else true) {
-      on.slide(wanted)
-    }
-  }
-
-  fn let_go() {
-    @pointer = none
-    @landing = none
-  }
+  live slider = hand.slider(on.slide: on.slide(value))
 
   // An input that heard both presses and moves would capture the pointer from its own thumb.
-  <label class="slider" on.pointermove={move(event)}>
+  <label class="slider" on.pointermove={@slider.move(event)}>
     <span>{label}</span>
     <input
       type="range"
@@ -125,18 +77,15 @@ view Slider(label: Str, low: Int, high: Int, amount: Int, on.slide: Int) {
       min={low}
       max={high}
       value={amount}
-      on.pointerdown={press(event)}
-      on.input={ask_for(value)}
-      on.pointerup={
-        take_hold(event.id)
-        let_go()
-      }
-      on.pointercancel={@landing = none}
-      on.touchend={let_go()}
-      on.touchcancel={let_go()}
+      on.input={@slider.ask_for(value)}
+      on.pointerdown={@slider.press(event)}
+      on.pointerup={@slider.lift(event.id)}
+      on.pointercancel={@slider.lose_to_browser()}
+      on.touchend={@slider.forget_pointer()}
+      on.touchcancel={@slider.forget_pointer()}
       on.keydown={
         keep_arrow_keys(event)
-        if slider_keys.has(event.key) { hand.hold_key(event) }
+        hand.hold_slider_key(event)
       }
     />
     <span class="amount" aria-hidden="true">"{amount}"</span>
