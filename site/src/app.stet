@@ -1,10 +1,11 @@
 import widgets/toasts
 import widgets/tooltips
+import ./state/arrival
 import ./state/commands
 import ./state/hand
 import ./state/host
 import ./state/progress
-import ./state/sharing
+import ./state/turns
 import ./views/advice { ButlerAdvice, ButlerSwitch, CarpenterAdvice, CarpenterSwitch, StarWarning }
 import ./views/announcer { Announcer }
 import ./views/controls { AimButtons, MirrorSwitch }
@@ -20,7 +21,7 @@ claim never uses Storage.set except [
   progress.note_fair,
   progress.note_help,
   progress.save_step,
-  sharing.in_turn,
+  turns.in_turn,
 ]
 
 live instructions = [
@@ -33,7 +34,7 @@ live instructions = [
   .map(((_, sentence)) => sentence)
   .join(" ")
 
-task arrive { await sharing.open_link() }
+task arrive { await arrival.open_link() }
 
 view Page() {
   <div
