@@ -21,7 +21,7 @@ claim never uses Storage.set except [
   progress.note_fair,
   progress.note_help,
   progress.save_step,
-  turns.in_turn,
+  turns.with_lock,
 ]
 
 live instructions = [

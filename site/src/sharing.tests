@@ -1,8 +1,8 @@
 import random
-import test_tabs { css, open_blank_tab, open_tab, wait }
+import test_tabs { BrowserTab, TabStorageArea, css, open_blank_tab, open_tab, wait }
 import ./helpers {
-  aim, counts, is_at, link_to, lit_shape, news, opening_link, pass_and_skip, piece, rim_path,
-  string, toasts,
+  aim, counts, hold_key, is_at, link_to, lit_shape, news, open_supper, opening_link, pass_and_skip,
+  piece, rim_path, solve_supper, string, toasts,
 }
 
 with test_tabs
@@ -201,4 +201,42 @@ test "a link that's refused gives its reason and no other message, and changes n
   wait(1s)
   expect news(tab) == ["The carpenter refuses", reason] and toasts(tab).is_empty()
   expect tab.address() == "/" and lit_shape(tab) == ["Ellipse"] and tab.is_disabled("Undo")
+}
+
+// Every key in storage but the open table's, with what it holds. With no accounts, `:device` is
+// just another name for `:local`.
+fn stored_beside_open_table(tab: BrowserTab) -> List<(TabStorageArea, Text, Text?)> {
+  TabStorageArea.all.filter(area => area != :device).flat_map(area => {
+    keys = tab.stored_keys(area).filter(key => area != :local or key != "open-table")
+    keys.map(key => (area, key, tab.stored(area, key)))
+  })
+}
+
+// The second link has to wait its turn, and by then its tab is at a dinner that's unhelped.
+test "opening a link writes only the open table, even from a dinner or when it's saved again" {
+  set_time_limit(2m)
+  own = open_supper()
+  solve_supper(own)
+  pass_and_skip(own)
+  own.click("Match night")
+  own.click("Ask the butler")
+  before = stored_beside_open_table(own)
+  expect before.size == 4
+
+  first = open_tab(round_for_three)
+  first.store(:local, "open-table", none)
+  second = open_tab(link_to("egg_1000_3_60_12"))
+  second.click("Six dinners")
+  wait(2s)
+  expect toasts(first) == [opened] and toasts(second) == [opened]
+  expect kept_aims() == [82.0, 90.0, 100.0]
+  for tab in [own, first, second] { expect stored_beside_open_table(tab) == before }
+}
+
+test "a link whose turn comes while a key is held is kept at once, after the hold so far" {
+  _ = open_tab(round_for_three)
+  tab = open_tab(link_to("egg_1000_3_60_12"))
+  hold_key(tab, "right", 1)
+  wait(1s)
+  expect toasts(tab) == [opened] and kept_aims() == [82.0, 90.0, 92.0, 100.0]
 }

@@ -13,11 +13,7 @@ pub fn in_turn(work: fn()) -> Bool {
   if navigator.supports("locks") {
     patience = AbortSignal.timeout(longest_wait.ms())
     is_done = {
-      _ = await navigator.locks.request(
-        "open-link",
-        LockOptions(signal: patience),
-        _ => await work(),
-      )
+      await with_lock(patience, work)
       true
     } catch _ {
       false
@@ -30,4 +26,10 @@ pub fn in_turn(work: fn()) -> Bool {
   await sleep(time_to_spread)
   await work()
   true
+}
+
+// The compiler counts this as a write to storage, so app.stet's claim has to let it off. Add
+// nothing to it. The claim still covers `work`.
+pub fn with_lock(patience: AbortSignal, work: fn()) {
+  _ = await navigator.locks.request("open-link", LockOptions(signal: patience), _ => await work())
 }
